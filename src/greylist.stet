@@ -1,0 +1,45 @@
+// The rules for one relationship, which is a network, a sender and a recipient.
+import ./policy { Policy }
+
+pub type Stage = waiting | passed
+
+// All that's remembered of a relationship. `since` is the time of the first attempt while it's
+// waiting, and the time of the successful retry once it has passed.
+pub data Record { stage: Stage, since: Moment }
+
+pub type Verdict =
+  | first_attempt(wait: Duration)
+  | early_retry(wait: Duration)
+  | proper_retry
+  | known
+
+pub fn Stage.lifetime(self, policy: Policy) -> Duration {
+  match self {
+    :waiting => policy.retry_window
+    :passed => policy.retention
+  }
+}
+
+fn Record.is_live(self, at: Moment, policy: Policy) -> Bool {
+  at - @since < @stage.lifetime(policy)
+}
+
+// Decides on a delivery attempt that was made at `at`.
+pub fn judge(record: Record?, at: Moment, policy: Policy) -> Verdict {
+  if record is some(found) and found.is_live(at, policy) {
+    if found.stage is :passed { return :known }
+    waited = at - found.since
+    return if waited < policy.delay { :early_retry(policy.delay - waited) } else { :proper_retry }
+  }
+
+  :first_attempt(policy.delay)
+}
+
+// Returns the record that replaces the old one, or none if this verdict leaves it as it is.
+pub fn Verdict.new_record(self, at: Moment) -> Record? {
+  match self {
+    :first_attempt(_) => Record { stage: :waiting, since: at }
+    :proper_retry => Record { stage: :passed, since: at }
+    :early_retry(_) | :known => none
+  }
+}

@@ -1,0 +1,20 @@
+const usual = Policy { delay: 5m, retry_window: 48h, retention: 720h }
+
+fn judge_after(elapsed: Duration, stage: Stage) -> Verdict {
+  since = Moment.from_seconds(1_800_000_000)
+  judge(Record { stage, since }, since + elapsed, usual)
+}
+
+test "the window opens when the delay ends, and closes on time" {
+  expect judge_after(0s, :waiting) == :early_retry(5m)
+  expect judge_after(5m - 1s, :waiting) == :early_retry(1s)
+  expect judge_after(5m, :waiting) == :proper_retry
+  expect judge_after(48h - 1s, :waiting) == :proper_retry
+  expect judge_after(48h, :waiting) == :first_attempt(5m)
+}
+
+test "a sender who retried is known until the retention ends" {
+  expect judge_after(0s, :passed) == :known
+  expect judge_after(720h - 1s, :passed) == :known
+  expect judge_after(720h, :passed) == :first_attempt(5m)
+}

@@ -1,0 +1,47 @@
+// A UDP policy server that defers mail from unfamiliar senders until they retry.
+import cli
+import net
+import serving
+import system
+import tasks
+import server/config
+import server/saved_state
+import ./policy { Policy }
+import ./service { Service }
+import ./state { database }
+import ./udp
+
+data Options is cli.Cli {
+  listen: net.Address,           // where mail servers send their requests
+  data: cli.File,                // the folder for the saved state
+  delay: Duration = 5m,          // how long an unfamiliar sender has to wait
+  retry_window: Duration = 48h,  // how long after a first attempt a retry is recognized
+  retention: Duration = 720h,    // how long a successful retry is remembered
+}
+  where 0s < delay, "--delay has to be positive",
+    delay < retry_window, "--retry-window has to be longer than --delay",
+    retry_window <= retention, "--retry-window can't be longer than --retention"
+
+fn Options.policy(self) -> Policy {
+  Policy { delay: @delay, retry_window: @retry_window, retention: @retention }
+}
+
+fn serve_until_stopped(address: net.Address, service: Service) {
+  _serving = serving.begin()
+  socket = net.listen_udp(address.host, address.port)
+  Console.line("listening on {address}")
+  was_told_to_stop =
+    tasks.cancel_when(() => udp.serve(socket, service), () => { _ = Signal.wait_for_term() })
+  if not was_told_to_stop { fail config.exit_error(1, "the socket failed") }
+}
+
+// The exit code is 2 for a bad setting, 3 if the data is in use, 4 if it's damaged, and 1 for any
+// other failure.
+fn main() {
+  system.private_file_modes()
+  options = cli.read<Options>("greylist")
+  service = Service { policy: options.policy() }
+  with saved_state.Store = database.open_in(options.data.path()) {
+    database.upkeep().run(() => serve_until_stopped(options.listen, service))
+  }
+}

@@ -1,0 +1,25 @@
+// The saved state, which has one record for each relationship.
+import server/saved_state
+import server/store
+import ./greylist { Record, Verdict }
+import ./policy { Policy }
+
+pub data Relationship { network: Text, sender: Text, recipient: Text }
+pub Relationship is Ordered
+
+pub type State { records: store.Table<Relationship, Record> = store.Table() }
+
+pub State is store.Tables
+
+pub State is saved_state.Stored {
+  fn rules(_before: State, _after: State, edit _tx: saved_state.Tx) {}
+}
+
+pub const database = saved_state.Database<State>.new()
+
+// Decides on a delivery attempt that was made at `at`, and remembers what it has to.
+pub fn State.attempt(edit self, relationship: Relationship, at: Moment, policy: Policy) -> Verdict {
+  verdict = greylist.judge(@records.get(relationship), at, policy)
+  if verdict.new_record(at) is some(record) { @records.put(relationship, record) }
+  verdict
+}
