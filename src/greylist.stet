@@ -1,4 +1,7 @@
 // The rules for one relationship, which is a network, a sender and a recipient.
+//
+// An attempt is judged by the time that the mail server put in its request, and never by when the
+// datagram arrives. A copy has the same time as its original, so it can't pass for a later retry.
 import ./policy { Policy }
 
 pub type Stage = waiting | passed
@@ -20,8 +23,10 @@ pub fn Stage.lifetime(self, policy: Policy) -> Duration {
   }
 }
 
+// A record that's dated far ahead comes from clocks that have since been put right. It doesn't
+// count, or its sender would have to wait until that date.
 fn Record.is_live(self, at: Moment, policy: Policy) -> Bool {
-  at - @since < @stage.lifetime(policy)
+  (at - @since).abs() < @stage.lifetime(policy)
 }
 
 // Decides on a delivery attempt that was made at `at`.

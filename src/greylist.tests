@@ -1,4 +1,4 @@
-const usual = Policy { delay: 5m, retry_window: 48h, retention: 720h }
+const usual = Policy { tolerance: 1m, delay: 5m, retry_window: 48h, retention: 720h }
 
 fn judge_after(elapsed: Duration, stage: Stage) -> Verdict {
   since = Moment.from_seconds(1_800_000_000)
@@ -17,4 +17,12 @@ test "a sender who retried is known until the retention ends" {
   expect judge_after(0s, :passed) == :known
   expect judge_after(720h - 1s, :passed) == :known
   expect judge_after(720h, :passed) == :first_attempt(5m)
+}
+
+test "an attempt that's overtaken by a later one waits for the same moment" {
+  expect judge_after(-20s, :waiting) == :early_retry(5m + 20s)
+}
+
+test "a record from the far future doesn't count" {
+  expect judge_after(-9000h, each(:waiting, :passed)) == :first_attempt(5m)
 }

@@ -17,13 +17,20 @@ data Options is cli.Cli {
   delay: Duration = 5m,          // how long an unfamiliar sender has to wait
   retry_window: Duration = 48h,  // how long after a first attempt a retry is recognized
   retention: Duration = 720h,    // how long a successful retry is remembered
+  tolerance: Duration = 1m,      // how far a request's time may be from this machine's clock
 }
-  where 0s < delay, "--delay has to be positive",
+  where 0s < tolerance, "--tolerance has to be positive",
+    tolerance + tolerance < delay, "--delay has to be more than twice --tolerance",
     delay < retry_window, "--retry-window has to be longer than --delay",
     retry_window <= retention, "--retry-window can't be longer than --retention"
 
 fn Options.policy(self) -> Policy {
-  Policy { delay: @delay, retry_window: @retry_window, retention: @retention }
+  Policy {
+    tolerance: @tolerance,
+    delay: @delay,
+    retry_window: @retry_window,
+    retention: @retention,
+  }
 }
 
 fn serve_until_stopped(address: net.Address, service: Service) {

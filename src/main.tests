@@ -1,5 +1,8 @@
 // These tests run the real main on a simulated network, disk and clock.
-import server/scenarios { power_loss, run_command, start, udp_connect_to, wait, write_bytes }
+import tasks
+import server/scenarios {
+  checkpoint, power_loss, run_command, start, udp_connect_to, wait, write_bytes,
+}
 
 with scenarios
 
@@ -7,16 +10,30 @@ const places = ["--listen", "127.0.0.1:8090", "--data", "data"]
 
 fn with_server(scenario: fn()) { scenarios.run(main, settings: places, scenario) }
 
-// Sends a request, and returns the fields of the reply after its tag, with spaces between them.
-fn send(body: Str) -> Text {
-  udp_connect_to("mx", 8090)
-  reply = write_bytes("mx", "tag\t{body}\n", 1s).bytes().utf8_lossy()
+// Makes a datagram, as a mail server would whose clock is ahead by `skew`.
+fn request(command: Str, skew: Duration = 0s) -> Text {
+  "tag\t{checkpoint().at / 1000 + skew.seconds()}\t{command}\n"
+}
+
+fn attempt(
+  client: Str = "192.0.2.1",
+  from: Str = "bo@far.test",
+  to: Str = "ann@example.ch",
+  skew: Duration = 0s,
+) -> Text {
+  request("CHECK\t{client}\t{from}\t{to}", skew)
+}
+
+// Returns the fields of the reply after its tag, with spaces between them.
+fn send(datagram: Str, mail_server: Str = "mx") -> Text {
+  udp_connect_to(mail_server, 8090)
+  reply = write_bytes(mail_server, datagram, 1s).bytes().utf8_lossy()
   fields = reply.strip_prefix("tag\t") else panic("no reply")
   fields.trim_end().replace("\t", " ")
 }
 
 fn ask(client: Str = "192.0.2.1", from: Str = "bo@far.test", to: Str = "ann@example.ch") -> Text {
-  send("CHECK\t{client}\t{from}\t{to}")
+  send(attempt(client, from, to))
 }
 
 test "an unfamiliar sender is deferred, and is accepted after a proper retry" {
@@ -43,9 +60,42 @@ test "retrying early doesn't restart the wait, and nor does a power failure" {
   })
 }
 
+test "a duplicate that arrives after the delay doesn't pass for a retry" {
+  with_server(() => {
+    first = attempt()
+    expect send(first) == "DEFER 300"
+    expect send(first) == "DEFER 300"
+    wait(290s)
+    early = attempt()
+    expect send(early) == "DEFER 10"
+    wait(30s)
+    expect send(early) == "DEFER 10"
+    expect send(first) == "ERROR stale"
+    expect ask() == "ACCEPT retried"
+  })
+}
+
+test "of the copies of a retry that arrive together, only one counts" {
+  with_server(() => {
+    expect ask() == "DEFER 300"
+    wait(5m, jumps: 1)
+    retry = attempt()
+    replies = simulate(only: [], () => tasks.map_index(3, i => send(retry, "mx-{i}")))
+    expect replies.sorted() == ["ACCEPT known", "ACCEPT known", "ACCEPT retried"]
+  })
+}
+
+test "a mail server whose clock is wrong is told so" {
+  with_server(() => {
+    expect send(attempt(skew: each(-62s, 62s))) == "ERROR stale"
+    expect send(attempt(skew: each(-58s, 58s))) == "DEFER 300"
+  })
+}
+
 test "a request that can't be read gets an error" {
   with_server(() => {
-    expect send("HELLO") == "ERROR malformed"
+    expect send(request("HELLO")) == "ERROR malformed"
+    expect send(attempt(skew: 200_000_000h)) == "ERROR malformed"
     expect ask(client: "192.0.2") == "ERROR malformed"
     expect ask(to: "") == "ERROR malformed"
     expect ask(from: "bo@far.test\turs@example.ch") == "ERROR malformed"
@@ -54,7 +104,7 @@ test "a request that can't be read gets an error" {
 
 test "a policy that nobody could meet is refused" {
   scenarios.run(main, autostart: false, () => {
-    flags = each("--delay 0s", "--delay 2d", "--retention 1d")
+    flags = each("--tolerance 0s", "--delay 2m", "--delay 2d", "--retention 1d")
     expect run_command("{places.join(" ")} {flags}").exit_code == 2
   })
 }

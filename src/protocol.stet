@@ -9,8 +9,12 @@ pub const max_datagram_size = 8_192
 pub data Envelope { tag: Text, body: List<u8> }
 
 pub data Attempt { client: addr.Addr, sender: Text, recipient: Text }
-pub type Request = check(Attempt)
-pub type Reply = verdict(Verdict) | malformed | unsaved
+pub type Command = check(Attempt)
+
+// `at` is when the client first made the request, which stays the same if it's sent again.
+pub data Request { at: Moment, command: Command }
+
+pub type Reply = verdict(Verdict) | malformed | stale | unsaved
 
 pub fn open_envelope(datagram: [u8]) -> Envelope? {
   line = datagram.strip_suffix("\n") else datagram
@@ -18,9 +22,15 @@ pub fn open_envelope(datagram: [u8]) -> Envelope? {
   Envelope { tag: try tag.utf8(), body: try body }
 }
 
-// Strangers choose the addresses, so one that isn't UTF-8 still gets a verdict.
 pub fn parse(body: [u8]) -> Request? {
-  text = body.utf8_lossy()
+  (seconds, rest) = body.cut('\t')
+  at = try Moment.checked_from_seconds(try seconds.to_int())
+
+  // Strangers choose the addresses, so one that isn't UTF-8 still gets a verdict.
+  Request { at, command: try parse_command((try rest).utf8_lossy()) }
+}
+
+fn parse_command(text: Str) -> Command? {
   match text.split('\t').list() {
     ["CHECK", client, sender, recipient] if not recipient.is_empty() =>
       :check(Attempt { client: try addr.parse(client), sender, recipient })
@@ -34,6 +44,7 @@ pub fn Reply.to_datagram(self, tag: Str) -> Text {
     :verdict(:proper_retry) => "ACCEPT\tretried"
     :verdict(:known) => "ACCEPT\tknown"
     :malformed => "ERROR\tmalformed"
+    :stale => "ERROR\tstale"
     :unsaved => "ERROR\tunsaved"
   }
 

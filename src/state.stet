@@ -17,8 +17,16 @@ pub State is saved_state.Stored {
 
 pub const database = saved_state.Database<State>.new()
 
-// Decides on a delivery attempt that was made at `at`, and remembers what it has to.
-pub fn State.attempt(edit self, relationship: Relationship, at: Moment, policy: Policy) -> Verdict {
+// Decides on a delivery attempt that was made at `at`, and remembers what it has to. Returns none
+// if the request is stale.
+pub fn State.attempt(
+  edit self,
+  relationship: Relationship,
+  at: Moment,
+  now: Moment,
+  policy: Policy,
+) -> Verdict? {
+  if not policy.is_fresh(at, now) { return none }
   verdict = greylist.judge(@records.get(relationship), at, policy)
   if verdict.new_record(at) is some(record) { @records.put(relationship, record) }
   verdict
