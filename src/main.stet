@@ -1,7 +1,9 @@
 // A UDP policy server that defers mail from unfamiliar senders until they retry.
 import cli
+import keys
 import net
 import serving
+import settings
 import system
 import tasks
 import server/config
@@ -10,6 +12,8 @@ import ./policy { Policy }
 import ./service { Service }
 import ./state { database }
 import ./udp
+
+const min_key_size = 32
 
 data Options is cli.Cli {
   listen: net.Address,           // where mail servers send their requests
@@ -33,6 +37,11 @@ fn Options.policy(self) -> Policy {
   }
 }
 
+fn checked_key(name: Literal, given: keys.Key?) -> keys.Key {
+  if given is some(key) and keys.has_min_size(key, min_key_size) { return key }
+  fail settings.invalid(name, "has to be a random secret of at least {min_key_size} bytes")
+}
+
 fn serve_until_stopped(address: net.Address, service: Service) {
   _serving = serving.begin()
   socket = net.listen_udp(address.host, address.port)
@@ -47,7 +56,8 @@ fn serve_until_stopped(address: net.Address, service: Service) {
 fn main() {
   system.private_file_modes()
   options = cli.read<Options>("greylist")
-  service = Service { policy: options.policy() }
+  request_key = checked_key("REQUEST_KEY", Keys.get("REQUEST_KEY"))
+  service = Service { policy: options.policy(), request_key }
   with saved_state.Store = database.open_in(options.data.path()) {
     database.upkeep().run(() => serve_until_stopped(options.listen, service))
   }

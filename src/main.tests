@@ -1,18 +1,38 @@
 // These tests run the real main on a simulated network, disk and clock.
+import codec
+import sha256
 import tasks
 import server/scenarios {
-  checkpoint, power_loss, run_command, start, udp_connect_to, wait, write_bytes,
+  checkpoint, power_loss, run_command, start, stored_rows, udp_connect_to, wait, write_bytes,
 }
 
 with scenarios
 
-const places = ["--listen", "127.0.0.1:8090", "--data", "data"]
+const places: List<Text> = ["--listen", "127.0.0.1:8090", "--data", "data"]
 
-fn with_server(scenario: fn()) { scenarios.run(main, settings: places, scenario) }
+const request_key = "a key that the mail servers share"
+const secrets: List<Text> = ["REQUEST_KEY={request_key}"]
+
+fn with_server(scenario: fn()) {
+  scenarios.run(main, settings: (places + secrets).map(it => it[..]), scenario)
+}
+
+// Returns the exit code of a server that's started with these variables and flags.
+fn exit_code_with(variables: Str = "", flags: Str = "") -> Int {
+  run_command("{variables} {places.join(" ")} {flags}").exit_code
+}
+
+fn with_no_server(scenario: fn()) {
+  scenarios.run(main, autostart: false, settings: secrets.map(it => it[..]), scenario)
+}
+
+fn sign(body: Str, key: Str = request_key) -> Text {
+  "{codec.hex(sha256.hmac(key, body).to_send())}\t{body}\n"
+}
 
 // Makes a datagram, as a mail server would whose clock is ahead by `skew`.
 fn request(command: Str, skew: Duration = 0s) -> Text {
-  "tag\t{checkpoint().at / 1000 + skew.seconds()}\t{command}\n"
+  sign("{checkpoint().at / 1000 + skew.seconds()}\t{command}")
 }
 
 fn attempt(
@@ -24,11 +44,12 @@ fn attempt(
   request("CHECK\t{client}\t{from}\t{to}", skew)
 }
 
-// Returns the fields of the reply after its tag, with spaces between them.
+// Returns the fields of the reply after its signature, with spaces between them.
 fn send(datagram: Str, mail_server: Str = "mx") -> Text {
   udp_connect_to(mail_server, 8090)
   reply = write_bytes(mail_server, datagram, 1s).bytes().utf8_lossy()
-  fields = reply.strip_prefix("tag\t") else panic("no reply")
+  if reply.is_empty() { return "no reply" }
+  fields = reply.strip_prefix("{datagram.cut('\t').0}\t") else panic("a reply to another request")
   fields.trim_end().replace("\t", " ")
 }
 
@@ -102,9 +123,32 @@ test "a request that can't be read gets an error" {
   })
 }
 
+test "a datagram that isn't properly signed gets no reply, and leaves no record" {
+  with_server(() => {
+    body = attempt().trim_end().cut('\t').1 else panic("a request has a body")
+    forgeries: List<Text> = [
+      body,
+      "\t{body}",
+      sign(body, key: "another key, which is long enough"),
+      sign(body)[2..],
+      sign(body).replace("192.0.2.1", "192.0.2.2"),
+    ]
+    for forgery in forgeries { expect send(forgery) == "no reply" }
+    expect stored_rows("records").is_empty()
+    expect send(sign(body)) == "DEFER 300"
+    expect stored_rows("records").size == 1
+  })
+}
+
+test "a key that's missing or short is refused" {
+  with_no_server(() => {
+    expect exit_code_with(variables: "REQUEST_KEY={each("", "short")}") == 2
+  })
+}
+
 test "a policy that nobody could meet is refused" {
-  scenarios.run(main, autostart: false, () => {
+  with_no_server(() => {
     flags = each("--tolerance 0s", "--delay 2m", "--delay 2d", "--retention 1d")
-    expect run_command("{places.join(" ")} {flags}").exit_code == 2
+    expect exit_code_with(flags: flags) == 2
   })
 }

@@ -1,12 +1,15 @@
 // Reads requests and words replies. Each is one datagram, whose fields are separated by tabs,
 // because a mail address may have any printable character in it.
 import addr
+import codec
+import keys
 import ./greylist { Verdict }
 
 pub const max_datagram_size = 8_192
 
-// The reply repeats `tag`, so that a client can match it to its request.
-pub data Envelope { tag: Text, body: List<u8> }
+// A datagram whose signature is right. The reply repeats the signature, which matches it to its
+// request, and which nobody can guess who hasn't seen that request.
+pub type Envelope { pub readonly signature: Text, body: List<u8> }
 
 pub data Attempt { client: addr.Addr, sender: Text, recipient: Text }
 pub type Command = check(Attempt)
@@ -16,14 +19,16 @@ pub data Request { at: Moment, command: Command }
 
 pub type Reply = verdict(Verdict) | malformed | stale | unsaved
 
-pub fn open_envelope(datagram: [u8]) -> Envelope? {
+// Returns none unless the first field is the HMAC of the others.
+pub fn open_envelope(datagram: [u8], key: keys.Key) -> Envelope? {
   line = datagram.strip_suffix("\n") else datagram
-  (tag, body) = line.cut('\t')
-  Envelope { tag: try tag.utf8(), body: try body }
+  (signature, some(body)) = line.cut('\t') else return none
+  _ = try keys.verify(key, body, try codec.from_hex(signature))
+  Envelope { signature: try signature.utf8(), body }
 }
 
-pub fn parse(body: [u8]) -> Request? {
-  (seconds, rest) = body.cut('\t')
+pub fn Envelope.request(self) -> Request? {
+  (seconds, rest) = @body.cut('\t')
   at = try Moment.checked_from_seconds(try seconds.to_int())
 
   // Strangers choose the addresses, so one that isn't UTF-8 still gets a verdict.
@@ -38,7 +43,7 @@ fn parse_command(text: Str) -> Command? {
   }
 }
 
-pub fn Reply.to_datagram(self, tag: Str) -> Text {
+pub fn Reply.to_datagram(self, signature: Str) -> Text {
   fields: Text = match self {
     :verdict(:first_attempt(wait) | :early_retry(wait)) => "DEFER\t{wait.round_up(1s).seconds()}"
     :verdict(:proper_retry) => "ACCEPT\tretried"
@@ -48,5 +53,5 @@ pub fn Reply.to_datagram(self, tag: Str) -> Text {
     :unsaved => "ERROR\tunsaved"
   }
 
-  "{tag}\t{fields}\n"
+  "{signature}\t{fields}\n"
 }

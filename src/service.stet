@@ -1,20 +1,22 @@
 // Carries out requests. A reply is only given once what it promises is on disk.
+import keys
 import server/rules
 import ./policy { Policy }
 import ./protocol { Attempt, Reply, Request }
 import ./state { Relationship, database }
 
-pub data Service { policy: Policy }
+pub data Service { policy: Policy, request_key: keys.Key }
 
-// Returns the reply to a datagram, or none if it shouldn't get one.
+// Returns the reply to a datagram, or none if it isn't signed. Its sender's address may be forged,
+// so a reply could be used to flood someone else.
 pub fn Service.respond(self, datagram: [u8]) -> Text? {
-  envelope = try protocol.open_envelope(datagram)
-  reply: Reply = match protocol.parse(envelope.body) {
+  envelope = try protocol.open_envelope(datagram, @request_key)
+  reply: Reply = match envelope.request() {
     some(Request { at, command: :check(attempt) }) => @check_attempt(attempt, at)
     none => :malformed
   }
 
-  reply.to_datagram(envelope.tag)
+  reply.to_datagram(envelope.signature)
 }
 
 fn Service.check_attempt(self, attempt: Attempt, at: Moment) -> Reply {

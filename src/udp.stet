@@ -17,9 +17,9 @@ fn next_datagram(socket: net.Socket) -> tasks.Next<Datagram> {
 
 // A client whose reply is lost sends its request again.
 fn answer(socket: net.Socket, service: Service, datagram: Datagram) {
-  if service.respond(datagram.bytes) is some(reply) {
-    _ = Udp.reply(socket, datagram.sender, reply)
-  }
+  response = service.respond(datagram.bytes) catch e { return Log.line("can't use a key: {e}") }
+
+  if response is some(reply) { _ = Udp.reply(socket, datagram.sender, reply) }
 }
 
 // Gives each datagram a task of its own, so that many can share one sync of the disk. Returns true
