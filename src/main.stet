@@ -7,8 +7,11 @@ import settings
 import system
 import tasks
 import server/config
+import server/rules
 import server/saved_state
+import ./networks { Networks, Pools }
 import ./policy { Policy }
+import ./pseudonyms { Pseudonymizer }
 import ./service { Service }
 import ./state { database }
 import ./udp
@@ -18,6 +21,7 @@ const min_key_size = 32
 data Options is cli.Cli {
   listen: net.Address,           // where mail servers send their requests
   data: cli.File,                // the folder for the saved state
+  pools: cli.File?,              // a JSON file with each server pool's name and ranges
   delay: Duration = 5m,          // how long an unfamiliar sender has to wait
   retry_window: Duration = 48h,  // how long after a first attempt a retry is recognized
   retention: Duration = 720h,    // how long a successful retry is remembered
@@ -37,9 +41,23 @@ fn Options.policy(self) -> Policy {
   }
 }
 
+fn Options.networks(self) -> Networks {
+  pools = if @pools is some(file) { settings.json_file<Pools>(file.path()) } else { Pools() }
+  Networks(pools) catch e {
+    fail settings.invalid("--pools", "{e.range} is in two pools")
+  }
+}
+
 fn checked_key(name: Literal, given: keys.Key?) -> keys.Key {
   if given is some(key) and keys.has_min_size(key, min_key_size) { return key }
   fail settings.invalid(name, "has to be a random secret of at least {min_key_size} bytes")
+}
+
+fn adopt_key(pseudonyms: Pseudonymizer) {
+  fingerprint = pseudonyms.fingerprint()
+  if not database.change(rules.no_caller(), (state, _) => state.adopt_key(fingerprint)) {
+    fail settings.invalid("PSEUDONYM_KEY", "isn't the key that the saved records were made with")
+  }
 }
 
 fn serve_until_stopped(address: net.Address, service: Service) {
@@ -57,8 +75,18 @@ fn main() {
   system.private_file_modes()
   options = cli.read<Options>("greylist")
   request_key = checked_key("REQUEST_KEY", Keys.get("REQUEST_KEY"))
-  service = Service { policy: options.policy(), request_key }
+  pseudonyms = Pseudonymizer(checked_key("PSEUDONYM_KEY", Keys.get_signing_key("PSEUDONYM_KEY")))
+  service = Service {
+    policy: options.policy(),
+    networks: options.networks(),
+    request_key,
+    pseudonyms,
+  }
+
   with saved_state.Store = database.open_in(options.data.path()) {
-    database.upkeep().run(() => serve_until_stopped(options.listen, service))
+    database.upkeep().run(() => {
+      adopt_key(pseudonyms)
+      serve_until_stopped(options.listen, service)
+    })
   }
 }

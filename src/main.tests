@@ -3,18 +3,27 @@ import codec
 import sha256
 import tasks
 import server/scenarios {
-  checkpoint, power_loss, run_command, start, stored_rows, udp_connect_to, wait, write_bytes,
+  checkpoint, count_writes_containing, power_loss, run_command, send_sigterm, start, stored_rows,
+  udp_connect_to, wait, write_bytes,
 }
 
 with scenarios
 
-const places: List<Text> = ["--listen", "127.0.0.1:8090", "--data", "data"]
+const places: List<Text> = ["--listen", "127.0.0.1:8090", "--data", "data", "--pools", "pools.json"]
 
 const request_key = "a key that the mail servers share"
-const secrets: List<Text> = ["REQUEST_KEY={request_key}"]
+const secrets: List<Text> = ["REQUEST_KEY={request_key}", "PSEUDONYM_KEY={"p".repeat(32)}"]
+
+const pools = `{"bigmail": ["203.0.113.0/24", "198.18.0.0/15", "2001:db8:b16::/48"]}`
 
 fn with_server(scenario: fn()) {
-  scenarios.run(main, settings: (places + secrets).map(it => it[..]), scenario)
+  all_settings = places + secrets
+  scenarios.run(
+    main,
+    settings: all_settings.map(it => it[..]),
+    files: [("pools.json", pools)],
+    scenario,
+  )
 }
 
 // Returns the exit code of a server that's started with these variables and flags.
@@ -22,8 +31,14 @@ fn exit_code_with(variables: Str = "", flags: Str = "") -> Int {
   run_command("{variables} {places.join(" ")} {flags}").exit_code
 }
 
-fn with_no_server(scenario: fn()) {
-  scenarios.run(main, autostart: false, settings: secrets.map(it => it[..]), scenario)
+fn with_no_server(pools_json: Str = pools, scenario: fn()) {
+  scenarios.run(
+    main,
+    autostart: false,
+    settings: secrets.map(it => it[..]),
+    files: [("pools.json", pools_json)],
+    scenario,
+  )
 }
 
 fn sign(body: Str, key: Str = request_key) -> Text {
@@ -78,6 +93,17 @@ test "retrying early doesn't restart the wait, and nor does a power failure" {
     start([])
     wait(1m)
     expect ask() == "ACCEPT retried"
+  })
+}
+
+test "any server of a pool may retry for another" {
+  with_server(() => {
+    expect ask(client: "203.0.113.5") == "DEFER 300"
+    wait(4m)
+    expect ask(client: "2001:db8:b16:7::25") == "DEFER 60"
+    wait(1m)
+    expect ask(client: "198.20.0.1") == "DEFER 300"
+    expect ask(client: "198.19.255.1") == "ACCEPT retried"
   })
 }
 
@@ -140,9 +166,37 @@ test "a datagram that isn't properly signed gets no reply, and leaves no record"
   })
 }
 
+test "no address is ever written to the disk or the log" {
+  with_server(() => {
+    since = checkpoint()
+    expect ask() == "DEFER 300"
+    wait(5m)
+    expect ask() == "ACCEPT retried"
+    expect count_writes_containing("records") > 0
+    for text in ["192.0.2", "far.test", "example.ch"] {
+      expect count_writes_containing(text) == 0 and since.places_reached(text).is_empty()
+    }
+  })
+}
+
+test "the server won't start with a key that can't find its records" {
+  with_server(() => {
+    expect ask() == "DEFER 300"
+    send_sigterm()
+    since = checkpoint()
+    expect exit_code_with(variables: "PSEUDONYM_KEY={"q".repeat(32)}") == 2
+    expect since.was_logged("isn't the key")
+    start([])
+    wait(5m)
+    expect ask() == "ACCEPT retried"
+  })
+}
+
 test "a key that's missing or short is refused" {
   with_no_server(() => {
-    expect exit_code_with(variables: "REQUEST_KEY={each("", "short")}") == 2
+    expect exit_code_with(
+      variables: "{each("REQUEST", "PSEUDONYM")}_KEY={each("", "k".repeat(31))}"
+    ) == 2
   })
 }
 
@@ -150,5 +204,13 @@ test "a policy that nobody could meet is refused" {
   with_no_server(() => {
     flags = each("--tolerance 0s", "--delay 2m", "--delay 2d", "--retention 1d")
     expect exit_code_with(flags: flags) == 2
+  })
+}
+
+test "a mistake in the pools is refused" {
+  mistake = each(`{"a": ["10.1.2.3/8"]}`, `{"a": ["10.0.0.0/8"], "b": ["10.0.0.0/8"]}`, "[")
+  with_no_server(mistake, () => {
+    since = checkpoint()
+    expect exit_code_with() == 2 and since.was_logged("pools")
   })
 }

@@ -1,11 +1,18 @@
 // Carries out requests. A reply is only given once what it promises is on disk.
 import keys
 import server/rules
+import ./networks { Networks }
 import ./policy { Policy }
 import ./protocol { Attempt, Reply, Request }
+import ./pseudonyms { Pseudonymizer }
 import ./state { Relationship, database }
 
-pub data Service { policy: Policy, request_key: keys.Key }
+pub data Service {
+  policy: Policy,
+  networks: Networks,
+  request_key: keys.Key,
+  pseudonyms: Pseudonymizer,
+}
 
 // Returns the reply to a datagram, or none if it isn't signed. Its sender's address may be forged,
 // so a reply could be used to flood someone else.
@@ -21,9 +28,9 @@ pub fn Service.respond(self, datagram: [u8]) -> Text? {
 
 fn Service.check_attempt(self, attempt: Attempt, at: Moment) -> Reply {
   relationship = Relationship {
-    network: "{attempt.client}",
-    sender: attempt.sender,
-    recipient: attempt.recipient,
+    network: @pseudonyms.of_network(@networks.name_of(attempt.client)),
+    sender: @pseudonyms.of_address(attempt.sender),
+    recipient: @pseudonyms.of_address(attempt.recipient),
   }
 
   verdict = database.change(rules.no_caller(), (state, tx) => {

@@ -3,11 +3,15 @@ import server/saved_state
 import server/store
 import ./greylist { Record, Verdict }
 import ./policy { Policy }
+import ./pseudonyms { Pseudonym }
 
-pub data Relationship { network: Text, sender: Text, recipient: Text }
+pub data Relationship { network: Pseudonym, sender: Pseudonym, recipient: Pseudonym }
 pub Relationship is Ordered
 
-pub type State { records: store.Table<Relationship, Record> = store.Table() }
+pub type State {
+  key_fingerprint: Pseudonym? = none,
+  records: store.Table<Relationship, Record> = store.Table(),
+}
 
 pub State is store.Tables
 
@@ -16,6 +20,12 @@ pub State is saved_state.Stored {
 }
 
 pub const database = saved_state.Database<State>.new()
+
+// Returns false if there are records that were made with another key, which an erasure would miss.
+pub fn State.adopt_key(edit self, fingerprint: Pseudonym) -> Bool {
+  if @records.size() == 0 { @key_fingerprint = fingerprint }
+  @key_fingerprint == fingerprint
+}
 
 // Decides on a delivery attempt that was made at `at`, and remembers what it has to. Returns none
 // if the request is stale.

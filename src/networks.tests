@@ -1,0 +1,26 @@
+import json
+
+fn networks_of(pools_json: Str) -> Networks { Networks(json.decode<Pools>(pools_json)) }
+
+fn Networks.name_of_text(self, client: Str) -> Text {
+  @name_of(addr.parse(client) else panic("a test's address is valid"))
+}
+
+test "an address outside every pool belongs to its subnet" {
+  networks = networks_of(`{}`)
+  expect networks.name_of_text(each("192.0.2.0", "192.0.2.255", "::ffff:192.0.2.9"))
+    == "subnet 192.0.2.0/24"
+  expect networks.name_of_text("2001:DB8:0:1:ffff::7") == "subnet 2001:db8:0:1::/64"
+}
+
+test "the narrowest range decides the pool, in whatever order they're listed" {
+  (wide, narrow) = (`"wide": ["10.0.0.0/8", "2001:db8::/32"]`, `"narrow": ["10.1.1.0/25"]`)
+  networks = networks_of(each("\{{wide}, {narrow}}", "\{{narrow}, {wide}}"))
+  expect networks.name_of_text(each("10.1.1.128", "2001:db8:5::1")) == "pool wide"
+  expect networks.name_of_text(each("10.1.1.127", "::ffff:10.1.1.1")) == "pool narrow"
+  expect networks.name_of_text("11.0.0.0") == "subnet 11.0.0.0/24"
+}
+
+test "a range can't be in two pools" {
+  expect networks_of(`{"a": ["10.0.0.0/8"], "b": ["10.0.0.0/8"]}`) fails InTwoPools { .. }
+}

@@ -1,0 +1,25 @@
+// Turns names into keyed hashes, which are all that the saved state has of them. Without the key,
+// nobody can tell whose a record is, even by trying addresses.
+import arrays
+import keys
+
+pub type Pseudonym = [u8; 16]
+
+pub type Pseudonymizer { key: keys.Key }
+
+pub fn Pseudonymizer.new(key: keys.Key) -> Pseudonymizer { Pseudonymizer { key } }
+
+fn Pseudonymizer.hash(self, message: keys.Message) -> Pseudonym {
+  match Keys.sign(@key, message) {
+    :ok(mac) => arrays.filled_by(i => mac[i])
+    :refused => panic("the key is long enough, and has no other job")
+    :timed_out | :canceled | :malformed => fail NoAnswer {}
+  }
+}
+
+pub fn Pseudonymizer.of_address(self, address: Str) -> Pseudonym { @hash("address {address}") }
+
+pub fn Pseudonymizer.of_network(self, name: Str) -> Pseudonym { @hash("network {name}") }
+
+// Tells one key from another, and reveals nothing about either.
+pub fn Pseudonymizer.fingerprint(self) -> Pseudonym { @hash("fingerprint") }
