@@ -107,6 +107,16 @@ test "any server of a pool may retry for another" {
   })
 }
 
+test "a retry is recognized though its bounce address has changed" {
+  with_server(() => {
+    expect ask(from: "prvs=0001aaaaaa=bo@far.test") == "DEFER 300"
+    expect ask(from: "") == "DEFER 300"
+    wait(5m)
+    expect ask(from: "prvs=0002bbbbbb=Bo@far.test", to: "Ann@Example.ch") == "ACCEPT retried"
+    expect ask(from: "") == "ACCEPT retried"
+  })
+}
+
 test "a duplicate that arrives after the delay doesn't pass for a retry" {
   with_server(() => {
     first = attempt()

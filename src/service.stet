@@ -1,6 +1,7 @@
 // Carries out requests. A reply is only given once what it promises is on disk.
 import keys
 import server/rules
+import ./addresses
 import ./networks { Networks }
 import ./policy { Policy }
 import ./protocol { Attempt, Reply, Request }
@@ -29,8 +30,8 @@ pub fn Service.respond(self, datagram: [u8]) -> Text? {
 fn Service.check_attempt(self, attempt: Attempt, at: Moment) -> Reply {
   relationship = Relationship {
     network: @pseudonyms.of_network(@networks.name_of(attempt.client)),
-    sender: @pseudonyms.of_address(attempt.sender),
-    recipient: @pseudonyms.of_address(attempt.recipient),
+    sender: @pseudonyms.of_address(addresses.sender(attempt.sender)),
+    recipient: @pseudonyms.of_address(addresses.mailbox(attempt.recipient)),
   }
 
   verdict = database.change(rules.no_caller(), (state, tx) => {

@@ -1,0 +1,98 @@
+// Gives each mail address one spelling, so that a retry or an erasure finds its records. Any text
+// is accepted, since a sender's address may be empty or invalid and still needs a verdict.
+import smtp
+import unicode
+
+const bounce_words: List<Text> = ["bounce", "bounces", "return"]
+const min_message_id_size = 16
+const srs_separators = ascii_set("=+-")
+const word_separators = ascii_set("-._=/")
+
+data Address { local: Text, domain: Text }
+
+// Returns the mailbox behind an address, with no case, quotes, +tag, BATV or SRS.
+pub fn mailbox(text: Str) -> Text { mailbox_of(text).text() }
+
+// The same, but also without the numbers that a bounce address gets for each message.
+pub fn sender(text: Str) -> Text {
+  address = mailbox_of(text)
+  Address { ..address, local: address.local_without_ids() }.text()
+}
+
+fn Address.text(self) -> Text { "{@local}@{@domain}" }
+
+fn mailbox_of(text: Str) -> Address {
+  lowered = unicode.nfc(unicode.lower(text))
+  (local, domain) = lowered.cut_last('@')
+  var address = Address { local: unquoted(local), domain: domain else "" }
+  while (address.inside_batv() else address.inside_srs()) is some(inner) { address = inner }
+
+  Address { local: without_tag(address.local), domain: ascii_domain(address.domain) }
+}
+
+fn unquoted(local: Str) -> Text {
+  inside = local.strip_prefix(`"`)?.strip_suffix(`"`) else return local
+  inside.replace(`\`, "")
+}
+
+// A plus sign at the start is part of a phone number, and not a tag.
+fn without_tag(local: Str) -> Str {
+  if local.starts_with("+") { local } else { local.cut('+').0 }
+}
+
+// Writes zürich.ch as xn--zrich-kva.ch, since mail may arrive under either.
+fn ascii_domain(domain: Str) -> Text {
+  name = domain.trim_suffix(".")
+  if name.is_ascii() { return name }
+  address = smtp.Address.parse_international("x@{name}") else return name
+  address.with_ascii_domain().as_str().trim_prefix("x@")
+}
+
+// Bounce Address Tag Validation signs an address, as in prvs=TAG=ann@example.ch.
+fn Address.inside_batv(self) -> Address? {
+  if @local.strip_prefix("btv1==") is some(tagged) {
+    return Address { local: try tagged.cut_text("==").1, domain: @domain }
+  }
+
+  tagged = try (@local.strip_prefix("prvs=") else @local.strip_prefix("msprvs1="))
+  Address { local: try after_fields(tagged, 1), domain: @domain }
+}
+
+// The Sender Rewriting Scheme wraps an address in a forwarder's, as in
+// SRS0=HASH=DAY=example.ch=ann@forwarder.test. A second forwarder replaces the SRS0 with
+// SRS1=HASH=forwarder.test=.
+fn Address.inside_srs(self) -> Address? {
+  wrapped = @local.strip_prefix("srs0") else try after_srs1(@local)
+  (domain, local) = (try after_fields(try after_srs_separator(wrapped), 2)).cut('=')
+  Address { local: try local, domain }
+}
+
+fn after_srs1(local: Str) -> Str? {
+  after_fields(try after_srs_separator(try local.strip_prefix("srs1")), 2)
+}
+
+fn after_srs_separator(text: Str) -> Str? {
+  if srs_separators.has(try text.get(0)) { text[1..] } else { none }
+}
+
+// Skips `count` fields, each of which ends with an equals sign.
+fn after_fields(text: Str, count: Int) -> Str? {
+  var rest = text
+  for _ in 0..count { rest = try rest.cut('=').1 }
+  rest
+}
+
+// Other addresses keep their numbers, since 1001@ and 1002@ are often two people.
+fn Address.local_without_ids(self) -> Text {
+  words = @local.split_in(word_separators).list()
+  if words.any(is_message_id) { return "#" }
+  is_for_bounces = is_bounce_word(@domain.cut('.').0) or words.any(is_bounce_word)
+  if not is_for_bounces { return @local }
+  words.map(word => if word.bytes.any(byte => byte.is_digit()) { "#" } else { word }).join("-")
+}
+
+fn is_bounce_word(word: Str) -> Bool { bounce_words.any(each => each == word) }
+
+fn is_message_id(word: Str) -> Bool {
+  word.size >= min_message_id_size and word.bytes.all(byte => byte.to_digit(16) is not none)
+}

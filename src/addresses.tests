@@ -1,0 +1,75 @@
+test "every spelling of a mailbox is the same mailbox, and the same sender" {
+  spelling = each(
+    "Ann@Example.CH",
+    "ann@example.ch.",
+    `"a\nn"@example.ch`,
+    "ann+shop+2027@example.ch",
+    "prvs=0123abcdef=ann@example.ch",
+    "msprvs1=19876AbC=ann@example.ch",
+    "btv1==0123abcdef0==ann@example.ch",
+    "SRS0=a+/b=XY=example.ch=ann@forwarder.test",
+    "SRS0++a/b=XY=example.ch=ann+shop@forwarder.test",
+    "SRS1=Zz9q=forwarder.test==a+/b=XY=example.ch=ann@second.test",
+    "SRS0=abcd=XY=example.ch=prvs=0123abcdef=ann@forwarder.test",
+    "prvs=0123abcdef=SRS0=abcd=XY=example.ch=ann@forwarder.test",
+  )
+  expect mailbox(spelling) == "ann@example.ch" and sender(spelling) == "ann@example.ch"
+}
+
+test "accents don't depend on how they're encoded" {
+  expect mailbox(each("ZOË@ZÜRICH.ch", "zoe\u{308}@zu\u{308}rich.ch", "zoë@xn--zrich-kva.ch"))
+    == "zoë@xn--zrich-kva.ch"
+}
+
+test "a bounce address that changes with each message is one sender" {
+  expect sender("news-return-41-ann=example.ch@list.test")
+    == sender("news-return-5200-ann=example.ch@list.test")
+  expect sender("bounces+77-9f2c-ann=example.ch@esp.test") == sender("bounces+78-a01d@esp.test")
+  expect sender("m7x2.k9@bounce.shop.test") == sender("q1.55z@bounce.shop.test")
+  expect sender("0100018d2f3a4b5c-1a2b-000000@esp.test")
+    == sender("0100018d2f3a4fff-abcd-000001@esp.test")
+}
+
+test "different senders stay different" {
+  senders = [
+    "",
+    "postmaster",
+    "ann@example.ch",
+    "ann@example.de",
+    "a.nn@example.ch",
+    "ann.1984@example.ch",
+    "ann.1985@example.ch",
+    "1001@example.ch",
+    "1002@example.ch",
+    "+41790000001@example.ch",
+    "+41790000002@example.ch",
+    "news-bounces-1@example.ch",
+    "sales-bounces-1@example.ch",
+    "prvs=ann@example.ch",
+    "srs0=ann@example.ch",
+  ]
+  expect Set.of(senders.map(sender)).size == senders.size
+}
+
+test "two mailboxes that look like bounce addresses are still two mailboxes" {
+  expect mailbox("return-1@example.ch") != mailbox("return-2@example.ch")
+}
+
+type Piece = prefix(u8) | equals | at | plus | quote | other(Text)
+
+fn Piece.text(self) -> Text {
+  match self {
+    :prefix(choice) => ["srs0", "srs1", "prvs=", "btv1==", "bounce"][choice % 5]
+    :equals => "="
+    :at => "@"
+    :plus => "+"
+    :quote => `"`
+    :other(text) => text
+  }
+}
+
+test "any text has a spelling, which BATV doesn't change" (pieces: List<Piece>) {
+  text = pieces.map(piece => piece.text()).join("")
+  expect mailbox(text).has('@') and sender(text).has('@')
+  expect sender("prvs=0123abcdef=a{text}@x.test") == sender("a{text}@x.test")
+}
