@@ -15,6 +15,7 @@ pub type Verdict =
   | early_retry(wait: Duration)
   | proper_retry
   | known
+  | trusted
 
 pub fn Stage.lifetime(self, policy: Policy) -> Duration {
   match self {
@@ -29,15 +30,17 @@ fn Record.is_live(self, at: Moment, policy: Policy) -> Bool {
   (at - @since).abs() < @stage.lifetime(policy)
 }
 
-// Decides on a delivery attempt that was made at `at`.
-pub fn judge(record: Record?, at: Moment, policy: Policy) -> Verdict {
+// Decides on a delivery attempt that was made at `at`. A proper retry counts as one even if its
+// network is trusted by now, since it's evidence that will keep the network so.
+pub fn judge(record: Record?, is_trusted: Bool, at: Moment, policy: Policy) -> Verdict {
   if record is some(found) and found.is_live(at, policy) {
     if found.stage is :passed { return :known }
     waited = at - found.since
-    return if waited < policy.delay { :early_retry(policy.delay - waited) } else { :proper_retry }
+    if waited >= policy.delay { return :proper_retry }
+    if not is_trusted { return :early_retry(policy.delay - waited) }
   }
 
-  :first_attempt(policy.delay)
+  if is_trusted { :trusted } else { :first_attempt(policy.delay) }
 }
 
 // Returns the record that replaces the old one, or none if this verdict leaves it as it is.
@@ -45,6 +48,6 @@ pub fn Verdict.new_record(self, at: Moment) -> Record? {
   match self {
     :first_attempt(_) => Record { stage: :waiting, since: at }
     :proper_retry => Record { stage: :passed, since: at }
-    :early_retry(_) | :known => none
+    :early_retry(_) | :known | :trusted => none
   }
 }

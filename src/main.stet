@@ -10,7 +10,7 @@ import server/config
 import server/rules
 import server/saved_state
 import ./networks { Networks, Pools }
-import ./policy { Policy }
+import ./policy { Policy, RetryCount }
 import ./pseudonyms { Pseudonymizer }
 import ./service { Service }
 import ./state { database }
@@ -25,6 +25,7 @@ data Options is cli.Cli {
   delay: Duration = 5m,          // how long an unfamiliar sender has to wait
   retry_window: Duration = 48h,  // how long after a first attempt a retry is recognized
   retention: Duration = 720h,    // how long a successful retry is remembered
+  trust_after: RetryCount = 5,   // how many remembered retries make a network trusted
   tolerance: Duration = 1m,      // how far a request's time may be from this machine's clock
 }
   where 0s < tolerance, "--tolerance has to be positive",
@@ -38,6 +39,7 @@ fn Options.policy(self) -> Policy {
     delay: @delay,
     retry_window: @retry_window,
     retention: @retention,
+    trust_after: @trust_after,
   }
 }
 

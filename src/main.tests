@@ -3,8 +3,8 @@ import codec
 import sha256
 import tasks
 import server/scenarios {
-  checkpoint, count_writes_containing, power_loss, run_command, send_sigterm, start, stored_rows,
-  udp_connect_to, wait, write_bytes,
+  checkpoint, count_writes_containing, day, move_clock, power_loss, run_command, send_sigterm,
+  start, stored_rows, udp_connect_to, wait, write_bytes,
 }
 
 with scenarios
@@ -117,6 +117,42 @@ test "a retry is recognized though its bounce address has changed" {
   })
 }
 
+// Takes these senders, on the usual network, through a first attempt and a proper retry.
+fn pass(senders: [Str], to: Str = "ann@example.ch") {
+  for from in senders { expect ask(from: from, to: to) == "DEFER 300" }
+  move_clock(5m)
+  for from in senders { expect ask(from: from, to: to) == "ACCEPT retried" }
+}
+
+test "five successful retries make a network trusted, until the first of them expires" {
+  with_server(() => {
+    pass(["a@far.test"])
+    move_clock(day)
+    pass(["b@far.test", "c@far.test", "d@far.test", "e@far.test"])
+    expect ask(client: "192.0.2.200", from: "new@far.test") == "ACCEPT trusted"
+    expect ask(client: "192.0.3.1", from: "new@far.test") == "DEFER 300"
+    move_clock(day * 29 - 10m)
+    expect ask(from: "new@far.test") == "ACCEPT trusted"
+    move_clock(10m)
+    pass(["new@far.test"])
+    expect ask(from: "newer@far.test") == "ACCEPT trusted"
+  })
+}
+
+test "duplicates and further mail don't add to a network's trust" {
+  with_server(() => {
+    pass(["a@far.test", "b@far.test", "c@far.test"])
+    expect ask() == "DEFER 300"
+    move_clock(5m)
+    retry = attempt()
+    expect send(retry) == "ACCEPT retried"
+    for _ in 0..5 { expect send(retry) == "ACCEPT known" }
+    move_clock(1h)
+    expect ask() == "ACCEPT known"
+    expect ask(from: "new@far.test") == "DEFER 300"
+  })
+}
+
 test "a duplicate that arrives after the delay doesn't pass for a retry" {
   with_server(() => {
     first = attempt()
@@ -212,7 +248,7 @@ test "a key that's missing or short is refused" {
 
 test "a policy that nobody could meet is refused" {
   with_no_server(() => {
-    flags = each("--tolerance 0s", "--delay 2m", "--delay 2d", "--retention 1d")
+    flags = each("--tolerance 0s", "--delay 2m", "--delay 2d", "--retention 1d", "--trust-after 0")
     expect exit_code_with(flags: flags) == 2
   })
 }

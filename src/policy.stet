@@ -1,9 +1,12 @@
-// The provider's timing rules.
+// The provider's rules for waiting, trusting and forgetting.
+pub type RetryCount = Int where it >= 1
+
 pub data Policy {
-  tolerance: Duration,     // how far the time in a request may be from this server's clock
-  delay: Duration,         // how long after its first attempt a sender may retry
-  retry_window: Duration,  // how long after its first attempt a retry is still recognized
-  retention: Duration,     // how long a sender is known after a successful retry
+  tolerance: Duration,      // how far the time in a request may be from this server's clock
+  delay: Duration,          // how long after its first attempt a sender may retry
+  retry_window: Duration,   // how long after its first attempt a retry is still recognized
+  retention: Duration,      // how long a sender is known after a successful retry
+  trust_after: RetryCount,  // how many remembered retries make a network trusted
 }
   // With a shorter delay, an attempt and its retry could both be fresh at once, and copies of the
   // two could be played again after their record had been erased.

@@ -48,6 +48,7 @@ pub fn Reply.to_datagram(self, signature: Str) -> Text {
     :verdict(:first_attempt(wait) | :early_retry(wait)) => "DEFER\t{wait.round_up(1s).seconds()}"
     :verdict(:proper_retry) => "ACCEPT\tretried"
     :verdict(:known) => "ACCEPT\tknown"
+    :verdict(:trusted) => "ACCEPT\ttrusted"
     :malformed => "ERROR\tmalformed"
     :stale => "ERROR\tstale"
     :unsaved => "ERROR\tunsaved"
