@@ -9,6 +9,7 @@ import tasks
 import server/config
 import server/rules
 import server/saved_state
+import ./forgetting
 import ./networks { Networks, Pools }
 import ./policy { Policy, RetryCount }
 import ./pseudonyms { Pseudonymizer }
@@ -66,8 +67,11 @@ fn serve_until_stopped(address: net.Address, service: Service) {
   _serving = serving.begin()
   socket = net.listen_udp(address.host, address.port)
   Console.line("listening on {address}")
-  was_told_to_stop =
-    tasks.cancel_when(() => udp.serve(socket, service), () => { _ = Signal.wait_for_term() })
+  (was_told_to_stop, _, _) = tasks.race(
+    () => udp.serve(socket, service),
+    () => forgetting.sweep_regularly(service.policy),
+    () => Signal.wait_for_term(),
+  )
   if not was_told_to_stop { fail config.exit_error(1, "the socket failed") }
 }
 
@@ -85,7 +89,7 @@ fn main() {
     pseudonyms,
   }
 
-  with saved_state.Store = database.open_in(options.data.path()) {
+  with saved_state.Store = database.open_in(options.data.path(), forgetting.store_options) {
     database.upkeep().run(() => {
       adopt_key(pseudonyms)
       serve_until_stopped(options.listen, service)

@@ -3,8 +3,8 @@ import codec
 import sha256
 import tasks
 import server/scenarios {
-  checkpoint, count_writes_containing, day, move_clock, power_loss, run_command, send_sigterm,
-  start, stored_rows, udp_connect_to, wait, write_bytes,
+  checkpoint, count_files_containing, count_writes_containing, day, kill, move_clock, power_loss,
+  run_command, send_sigterm, start, stored_rows, udp_connect_to, wait, write_bytes,
 }
 
 with scenarios
@@ -209,6 +209,67 @@ test "a datagram that isn't properly signed gets no reply, and leaves no record"
     expect stored_rows("records").is_empty()
     expect send(sign(body)) == "DEFER 300"
     expect stored_rows("records").size == 1
+  })
+}
+
+fn record_count() -> Size { stored_rows("records").size }
+
+test "records expire on schedule, though no request comes" {
+  with_server(() => {
+    pass(["a@far.test"])
+    expect ask() == "DEFER 300"
+    move_clock(day * 2 - 2m)
+    wait(2m)
+    expect record_count() == 2
+    wait(2m)
+    expect record_count() == 1
+    move_clock(day * 28 - 4m)
+    wait(2m)
+    expect record_count() == 1
+    wait(2m)
+    expect record_count() == 0
+  })
+}
+
+// This address was chosen because the first seven bytes of its pseudonym, which the store keeps
+// together, are text that a test can look for.
+const traceable_address = "ann167978@example.ch"
+const traceable_pseudonym = "e4dgc3X"
+
+test "an expired record is gone from the files within an hour" {
+  with_server(() => {
+    expect ask(to: traceable_address) == "DEFER 300"
+    move_clock(day * 2)
+    expect count_files_containing(traceable_pseudonym) > 0
+    if each(false, true) {
+      wait(3m)
+      kill()
+      start([])
+    }
+
+    wait(1h)
+    expect count_files_containing(traceable_pseudonym) == 0
+  })
+}
+
+test "a shorter retention applies to the records that are already there" {
+  with_server(() => {
+    pass(["a@far.test"])
+    send_sigterm()
+    move_clock(day * 8)
+    start(places + ["--retention", "7d"])
+    wait(1s)
+    expect record_count() == 0
+  })
+}
+
+test "records aren't kept for years because the clocks were once wrong" {
+  with_server(() => {
+    move_clock(day * 3650)
+    pass(["a@far.test"])
+    move_clock(day * -3650)
+    wait(1m)
+    expect record_count() == 0
   })
 }
 

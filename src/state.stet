@@ -1,7 +1,7 @@
 // The saved state, which has one record for each relationship.
 import server/saved_state
 import server/store
-import ./greylist { Record, Verdict }
+import ./greylist { Record, Stage, Verdict }
 import ./policy { Policy }
 import ./pseudonyms { Pseudonym }
 
@@ -10,11 +10,13 @@ pub Relationship is Ordered
 
 data RecordIndexes {
   retries: store.Index<(Pseudonym, Moment)>,  // each network's successful retries
+  dates: store.Index<(Text, Moment)>,         // the records of each stage, oldest first
 }
 
 RecordIndexes is store.Indexes<Relationship, Record> {
   fn add_keys(edit self, relationship: Relationship, record: Record) {
     if record.stage is :passed { @retries.add((relationship.network, record.since)) }
+    @dates.add((record.stage.name, record.since))
   }
 }
 
@@ -61,4 +63,24 @@ pub fn State.attempt(
   verdict = greylist.judge(@records.get(relationship), is_trusted, at, policy)
   if verdict.new_record(at) is some(record) { @records.put(relationship, record) }
   verdict
+}
+
+// Removes up to `limit` expired records, and returns how many. A record outlasts its lifetime by
+// the tolerance, because a request that was made in time may still be on its way.
+pub fn State.remove_expired(edit self, now: Moment, policy: Policy, limit: Size) -> Int {
+  var removed = 0
+  for stage in Stage.all {
+    span = stage.lifetime(policy) + policy.tolerance
+    too_old = @records.all_by(it => it.dates).under(stage.name).through((stage.name, now - span))
+    removed += @remove(too_old.limit(limit - removed).keys())
+    too_new = @records.all_by(it => it.dates).under(stage.name).from((stage.name, now + span))
+    removed += @remove(too_new.limit(limit - removed).keys())
+  }
+
+  removed
+}
+
+fn State.remove(edit self, relationships: [Relationship]) -> Size {
+  for relationship in relationships { @records.remove(relationship) }
+  relationships.size
 }

@@ -1,0 +1,37 @@
+// Removes records from the saved state.
+import tasks
+import server/rules
+import server/saved_state
+import ./policy { Policy }
+import ./state { State, database }
+
+const sweep_interval = 1m
+
+// Verdicts wait for each change, so a large removal is made in several.
+const batch_size = 1_000
+
+// A removed record stays in the store's files until they're rewritten.
+pub const store_options = saved_state.Options { erase_within: 1h }
+
+// Calls `remove_batch`, which returns how many records it removed, until none are left.
+fn remove_all(remove_batch: pure fn(edit State, Moment) -> Int uses nothing) {
+  loop {
+    removed = database.change(rules.no_caller(), (state, tx) => {
+      tx.allow_when_full()
+      remove_batch(edit state, tx.now)
+    })
+
+    if removed < batch_size { return }
+  }
+}
+
+// Removes the expired records, at once and then at every interval, until it's canceled.
+pub fn sweep_regularly(policy: Policy) {
+  loop {
+    remove_all((state, now) => state.remove_expired(now, policy, batch_size)) catch e {
+      Log.line("can't remove the expired records: {e}")
+    }
+
+    if tasks.sleep(sweep_interval) is not :woke { return }
+  }
+}
