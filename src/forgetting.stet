@@ -3,6 +3,7 @@ import tasks
 import server/rules
 import server/saved_state
 import ./policy { Policy }
+import ./pseudonyms { Pseudonym }
 import ./state { State, database }
 
 const sweep_interval = 1m
@@ -23,6 +24,13 @@ fn remove_all(remove_batch: pure fn(edit State, Moment) -> Int uses nothing) {
 
     if removed < batch_size { return }
   }
+}
+
+// Removes a person's records, and rewrites the files. It does that even if there are no records,
+// since the files may have some that have expired, or that an interrupted erasure removed.
+pub fn erase(person: Pseudonym) {
+  remove_all((state, _) => state.remove_person(person, batch_size))
+  database.erase_removed_data()
 }
 
 // Removes the expired records, at once and then at every interval, until it's canceled.

@@ -72,6 +72,8 @@ fn ask(client: Str = "192.0.2.1", from: Str = "bo@far.test", to: Str = "ann@exam
   send(attempt(client, from, to))
 }
 
+fn erase(address: Str) -> Text { send(request("ERASE\t{address}"), "operator") }
+
 test "an unfamiliar sender is deferred, and is accepted after a proper retry" {
   with_server(() => {
     expect ask() == "DEFER 300"
@@ -190,6 +192,7 @@ test "a request that can't be read gets an error" {
     expect send(request("HELLO")) == "ERROR malformed"
     expect send(attempt(skew: 200_000_000h)) == "ERROR malformed"
     expect ask(client: "192.0.2") == "ERROR malformed"
+    expect erase("") == "ERROR malformed"
     expect ask(to: "") == "ERROR malformed"
     expect ask(from: "bo@far.test\turs@example.ch") == "ERROR malformed"
   })
@@ -270,6 +273,75 @@ test "records aren't kept for years because the clocks were once wrong" {
     move_clock(day * -3650)
     wait(1m)
     expect record_count() == 0
+  })
+}
+
+test "an erasure removes all of a person's records, under any spelling, and nobody else's" {
+  with_server(() => {
+    pass(["a@far.test"], to: traceable_address)
+    pass(["a@far.test"], to: "urs@example.ch")
+    expect ask(client: "203.0.113.5", to: traceable_address.replace("@", "+shop@")) == "DEFER 300"
+    expect ask(from: "", to: "prvs=0001aaaaaa={traceable_address}") == "DEFER 300"
+    expect ask(from: traceable_address, to: "urs@example.ch") == "DEFER 300"
+    expect ask(from: traceable_address, to: traceable_address) == "DEFER 300"
+    expect count_files_containing(traceable_pseudonym) > 0
+
+    expect erase(traceable_address.upper_ascii()) == "ERASED"
+    expect count_files_containing(traceable_pseudonym) == 0
+    expect count_writes_containing("example.ch") == 0
+    expect record_count() == 1
+    expect ask(from: "a@far.test", to: "urs@example.ch") == "ACCEPT known"
+    expect ask(from: "a@far.test", to: traceable_address) == "DEFER 300"
+  })
+}
+
+test "an erasure also clears the files of records that had expired" {
+  with_server(() => {
+    expect ask(to: traceable_address) == "DEFER 300"
+    move_clock(day * 3)
+    wait(1m)
+    expect record_count() == 0 and count_files_containing(traceable_pseudonym) > 0
+    expect erase(traceable_address) == "ERASED"
+    expect count_files_containing(traceable_pseudonym) == 0
+  })
+}
+
+test "an old request can't erase newer records" {
+  with_server(() => {
+    erasure = request("ERASE\tann@example.ch")
+    expect send(erasure) == "ERASED"
+    move_clock(2m)
+    expect ask() == "DEFER 300"
+    expect send(erasure) == "ERROR stale"
+    expect record_count() == 1
+  })
+}
+
+test "an erasure is complete when it's confirmed, though other requests overlap it" {
+  with_server(() => {
+    expect ask(to: traceable_address) == "DEFER 300"
+    expect ask() == "DEFER 300"
+    replies = simulate(
+      only: [],
+      () => tasks.all(
+        () => send(request("ERASE\tann@example.ch"), "other-operator"),
+        () => (erase(traceable_address), count_files_containing(traceable_pseudonym)),
+        () => ask(to: "urs@example.ch"),
+      ),
+    )
+    expect replies == ("ERASED", ("ERASED", 0), "DEFER 300")
+    expect record_count() == 1
+  })
+}
+
+test "whatever fails, a confirmed erasure is complete, and another can be repeated" {
+  with_server(() => {
+    expect ask(to: traceable_address) == "DEFER 300"
+    expect ask() == "DEFER 300"
+    reply = simulate(() => erase(traceable_address))
+    if reply != "ERASED" { expect erase(traceable_address) == "ERASED" }
+    expect count_files_containing(traceable_pseudonym) == 0
+    expect record_count() == 1
   })
 }
 

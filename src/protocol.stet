@@ -12,12 +12,12 @@ pub const max_datagram_size = 8_192
 pub type Envelope { pub readonly signature: Text, body: List<u8> }
 
 pub data Attempt { client: addr.Addr, sender: Text, recipient: Text }
-pub type Command = check(Attempt)
+pub type Command = check(Attempt) | erase(address: Text)
 
 // `at` is when the client first made the request, which stays the same if it's sent again.
 pub data Request { at: Moment, command: Command }
 
-pub type Reply = verdict(Verdict) | malformed | stale | unsaved
+pub type Reply = verdict(Verdict) | erased | malformed | stale | unsaved
 
 // Returns none unless the first field is the HMAC of the others.
 pub fn open_envelope(datagram: [u8], key: keys.Key) -> Envelope? {
@@ -39,6 +39,7 @@ fn parse_command(text: Str) -> Command? {
   match text.split('\t').list() {
     ["CHECK", client, sender, recipient] if not recipient.is_empty() =>
       :check(Attempt { client: try addr.parse(client), sender, recipient })
+    ["ERASE", address] if not address.is_empty() => :erase(address)
     else => none
   }
 }
@@ -49,6 +50,7 @@ pub fn Reply.to_datagram(self, signature: Str) -> Text {
     :verdict(:proper_retry) => "ACCEPT\tretried"
     :verdict(:known) => "ACCEPT\tknown"
     :verdict(:trusted) => "ACCEPT\ttrusted"
+    :erased => "ERASED"
     :malformed => "ERROR\tmalformed"
     :stale => "ERROR\tstale"
     :unsaved => "ERROR\tunsaved"

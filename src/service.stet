@@ -2,6 +2,7 @@
 import keys
 import server/rules
 import ./addresses
+import ./forgetting
 import ./networks { Networks }
 import ./policy { Policy }
 import ./protocol { Attempt, Reply, Request }
@@ -21,6 +22,7 @@ pub fn Service.respond(self, datagram: [u8]) -> Text? {
   envelope = try protocol.open_envelope(datagram, @request_key)
   reply: Reply = match envelope.request() {
     some(Request { at, command: :check(attempt) }) => @check_attempt(attempt, at)
+    some(Request { at, command: :erase(address) }) => @erase(address, at)
     none => :malformed
   }
 
@@ -42,4 +44,15 @@ fn Service.check_attempt(self, attempt: Attempt, at: Moment) -> Reply {
   }
 
   :verdict(verdict else return :stale)
+}
+
+fn Service.erase(self, address: Str, at: Moment) -> Reply {
+  if not @policy.is_fresh(at, Clock.now()) { return :stale }
+  person = @pseudonyms.of_address(addresses.mailbox(address))
+  forgetting.erase(person) catch e {
+    Log.line("can't finish an erasure: {e}")
+    return :unsaved
+  }
+
+  :erased
 }

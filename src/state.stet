@@ -10,12 +10,15 @@ pub Relationship is Ordered
 
 data RecordIndexes {
   retries: store.Index<(Pseudonym, Moment)>,  // each network's successful retries
+  people: store.Index<Pseudonym>,             // the records that have an address, on either side
   dates: store.Index<(Text, Moment)>,         // the records of each stage, oldest first
 }
 
 RecordIndexes is store.Indexes<Relationship, Record> {
   fn add_keys(edit self, relationship: Relationship, record: Record) {
     if record.stage is :passed { @retries.add((relationship.network, record.since)) }
+    @people.add(relationship.sender)
+    @people.add(relationship.recipient)
     @dates.add((record.stage.name, record.since))
   }
 }
@@ -78,6 +81,11 @@ pub fn State.remove_expired(edit self, now: Moment, policy: Policy, limit: Size)
   }
 
   removed
+}
+
+// Removes up to `limit` of the records that have this recipient or sender, and returns how many.
+pub fn State.remove_person(edit self, person: Pseudonym, limit: Size) -> Int {
+  @remove(@records.all_with_key(it => it.people, person).limit(limit).keys())
 }
 
 fn State.remove(edit self, relationships: [Relationship]) -> Size {
