@@ -10,16 +10,21 @@ const sweep_interval = 1m
 
 // Verdicts wait for each change, so a large removal is made in several.
 const batch_size = 1_000
+const batch_time_limit = 5s
 
 // A removed record stays in the store's files until they're rewritten.
 pub const store_options = saved_state.Options { erase_within: 1h }
 
-// Calls `remove_batch`, which returns how many records it removed, until none are left.
+// Calls `remove_batch`, which returns how many records it removed, until none are left. A
+// shutdown waits for one batch.
 fn remove_all(remove_batch: pure fn(edit State, Moment) -> Int uses nothing) {
   loop {
-    removed = database.change(rules.no_caller(), (state, tx) => {
-      tx.allow_when_full()
-      remove_batch(edit state, tx.now)
+    if tasks.is_canceled() { fail NoAnswer {} }
+    removed = tasks.uncanceled(batch_time_limit, () => {
+      database.change(rules.no_caller(), (state, tx) => {
+        tx.allow_when_full()
+        remove_batch(edit state, tx.now)
+      })
     })
 
     if removed < batch_size { return }

@@ -4,7 +4,7 @@ import sha256
 import tasks
 import server/scenarios {
   checkpoint, count_files_containing, count_writes_containing, day, kill, move_clock, power_loss,
-  run_command, send_sigterm, start, stored_rows, udp_connect_to, wait, write_bytes,
+  run_command, send_sigterm, set_disk_fault, start, stored_rows, udp_connect_to, wait, write_bytes,
 }
 
 with scenarios
@@ -62,7 +62,7 @@ fn attempt(
 // Returns the fields of the reply after its signature, with spaces between them.
 fn send(datagram: Str, mail_server: Str = "mx") -> Text {
   udp_connect_to(mail_server, 8090)
-  reply = write_bytes(mail_server, datagram, 1s).bytes().utf8_lossy()
+  reply = write_bytes(mail_server, datagram, 5s).bytes().utf8_lossy()
   if reply.is_empty() { return "no reply" }
   fields = reply.strip_prefix("{datagram.cut('\t').0}\t") else panic("a reply to another request")
   fields.trim_end().replace("\t", " ")
@@ -342,6 +342,58 @@ test "whatever fails, a confirmed erasure is complete, and another can be repeat
     if reply != "ERASED" { expect erase(traceable_address) == "ERASED" }
     expect count_files_containing(traceable_pseudonym) == 0
     expect record_count() == 1
+  })
+}
+
+test "on a full disk, mail that can't be remembered is accepted" {
+  with_server(() => {
+    expect ask() == "DEFER 300"
+    set_disk_fault(:full)
+    move_clock(4m)
+    expect ask() == "DEFER 60"
+    expect ask(from: "new@far.test") == "ACCEPT unsaved"
+    move_clock(1m)
+    expect ask() == "ACCEPT unsaved"
+
+    set_disk_fault(:ok)
+    wait(10s)
+    expect ask() == "ACCEPT retried"
+    expect ask(from: "new@far.test") == "DEFER 300"
+  })
+}
+
+test "a deferral isn't sent until it's on the disk" {
+  with_server(() => {
+    set_disk_fault(:slow(20s))
+    expect ask() == "no reply"
+    expect write_bytes("mx", "", 1m).bytes().ends_with("\tDEFER\t300\n")
+  })
+}
+
+test "whatever fails, a sender who was deferred is accepted after the wait" {
+  with_server(() => {
+    reply = simulate(() => ask())
+    expect ["DEFER 300", "ACCEPT unsaved", "no reply"].has(reply)
+    expect ask(from: "other@far.test") == "DEFER 300"
+    power_loss()
+    start([])
+    move_clock(5m)
+    if reply == "DEFER 300" { expect ask() == "ACCEPT retried" }
+  })
+}
+
+test "a shutdown waits for a verdict that's being saved" {
+  with_server(() => {
+    since = checkpoint()
+    set_disk_fault(:slow(500ms))
+    (reply, _) = tasks.all(
+      () => ask(),
+      () => {
+        wait(100ms)
+        send_sigterm()
+      },
+    )
+    expect reply == "DEFER 300" and since.exit_codes() == [0]
   })
 }
 

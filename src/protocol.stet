@@ -17,7 +17,7 @@ pub type Command = check(Attempt) | erase(address: Text)
 // `at` is when the client first made the request, which stays the same if it's sent again.
 pub data Request { at: Moment, command: Command }
 
-pub type Reply = verdict(Verdict) | erased | malformed | stale | unsaved
+pub type Reply = verdict(Verdict) | accepted_unsaved | erased | not_erased | malformed | stale
 
 // Returns none unless the first field is the HMAC of the others.
 pub fn open_envelope(datagram: [u8], key: keys.Key) -> Envelope? {
@@ -50,10 +50,11 @@ pub fn Reply.to_datagram(self, signature: Str) -> Text {
     :verdict(:proper_retry) => "ACCEPT\tretried"
     :verdict(:known) => "ACCEPT\tknown"
     :verdict(:trusted) => "ACCEPT\ttrusted"
+    :accepted_unsaved => "ACCEPT\tunsaved"
     :erased => "ERASED"
+    :not_erased => "ERROR\tunsaved"
     :malformed => "ERROR\tmalformed"
     :stale => "ERROR\tstale"
-    :unsaved => "ERROR\tunsaved"
   }
 
   "{signature}\t{fields}\n"

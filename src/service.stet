@@ -1,5 +1,6 @@
 // Carries out requests. A reply is only given once what it promises is on disk.
 import keys
+import tasks
 import server/rules
 import ./addresses
 import ./forgetting
@@ -8,6 +9,9 @@ import ./policy { Policy }
 import ./protocol { Attempt, Reply, Request }
 import ./pseudonyms { Pseudonymizer }
 import ./state { Relationship, database }
+
+// How long a verdict may wait for its turn to be saved. A sync that has begun isn't cut short.
+const verdict_time_limit = 2s
 
 pub data Service {
   policy: Policy,
@@ -36,11 +40,16 @@ fn Service.check_attempt(self, attempt: Attempt, at: Moment) -> Reply {
     recipient: @pseudonyms.of_address(addresses.mailbox(attempt.recipient)),
   }
 
-  verdict = database.change(rules.no_caller(), (state, tx) => {
-    state.attempt(relationship, at, tx.now, @policy)
+  // A shutdown waits for this, so that it isn't taken for a failure of the disk.
+  verdict = tasks.uncanceled(verdict_time_limit, () => {
+    database.change(
+      rules.no_caller(),
+      (state, tx) => state.attempt(relationship, at, tx.now, @policy),
+    )
   }) catch e {
-    Log.line("can't save a verdict: {e}")
-    return :unsaved
+    // To defer a sender who can't be remembered would defer each of its retries too.
+    Log.line("can't save a verdict, so the mail is accepted: {e}")
+    return :accepted_unsaved
   }
 
   :verdict(verdict else return :stale)
@@ -51,7 +60,7 @@ fn Service.erase(self, address: Str, at: Moment) -> Reply {
   person = @pseudonyms.of_address(addresses.mailbox(address))
   forgetting.erase(person) catch e {
     Log.line("can't finish an erasure: {e}")
-    return :unsaved
+    return :not_erased
   }
 
   :erased

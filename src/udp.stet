@@ -19,7 +19,9 @@ fn next_datagram(socket: net.Socket) -> tasks.Next<Datagram> {
 fn answer(socket: net.Socket, service: Service, datagram: Datagram) {
   response = service.respond(datagram.bytes) catch e { return Log.line("can't use a key: {e}") }
 
-  if response is some(reply) { _ = Udp.reply(socket, datagram.sender, reply) }
+  if response is some(reply) {
+    _ = as_cleanup(() => Udp.reply(socket, datagram.sender, reply))
+  }
 }
 
 // Gives each datagram a task of its own, so that many can share one sync of the disk. Returns true
