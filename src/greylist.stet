@@ -33,6 +33,31 @@ fn Record.is_live(self, at: Moment, policy: Policy) -> Bool {
 // Decides on a delivery attempt that was made at `at`. A proper retry counts as one even if its
 // network is trusted by now, since it's evidence that will keep the network so.
 pub fn judge(record: Record?, is_trusted: Bool, at: Moment, policy: Policy) -> Verdict {
+  // **Strangers wait.** Mail is accepted only from a trusted network, or with a live record that
+  // has passed or has waited long enough.
+  claim if not is_trusted and result.wait() is none {
+    record is some(found)
+      and at - found.since < policy.retention
+      and (found.stage is :passed or policy.delay <= at - found.since < policy.retry_window)
+  }
+
+  // **Proper retries** are accepted, and nothing else counts as one.
+  claim (result is :proper_retry) == is_proper_retry(record, at, policy)
+
+  // **Early retries** leave the record as it is.
+  claim if record is some(found)
+      and found.stage is :waiting
+      and -policy.retry_window < at - found.since < policy.delay {
+    result.record_after(record, at) == record
+  }
+
+  // **A known sender** is accepted for the whole retention, and its mail doesn't renew its record.
+  claim if record is some(found)
+      and found.stage is :passed
+      and 0s <= at - found.since < policy.retention {
+    result is :known and result.record_after(record, at) == record
+  }
+
   if record is some(found) and found.is_live(at, policy) {
     if found.stage is :passed { return :known }
     waited = at - found.since
@@ -49,5 +74,86 @@ pub fn Verdict.new_record(self, at: Moment) -> Record? {
     :first_attempt(_) => Record { stage: :waiting, since: at }
     :proper_retry => Record { stage: :passed, since: at }
     :early_retry(_) | :known | :trusted => none
+  }
+}
+
+// How long the sender has to wait, or none if the mail is accepted.
+pub spec fn Verdict.wait(self) -> Duration? {
+  match self {
+    :first_attempt(wait) | :early_retry(wait) => wait
+    :proper_retry | :known | :trusted => none
+  }
+}
+
+pub spec fn Verdict.record_after(self, before: Record?, at: Moment) -> Record? {
+  if @new_record(at) is some(record) { record } else { before }
+}
+
+spec fn is_proper_retry(record: Record?, at: Moment, policy: Policy) -> Bool {
+  record is some(found)
+    and found.stage is :waiting
+    and policy.delay <= at - found.since < policy.retry_window
+}
+
+// A sender who waits for just as long as it was told to is accepted.
+pub proof fn waiting_as_told_works(
+  record: Record?,
+  is_trusted: Bool,
+  at: Moment,
+  retry_at: Moment,
+  policy: Policy,
+) {
+  // Durations stop at 36,000 years, and a wait may be nearly twice the window.
+  require policy.retry_window <= 24h * 365 * 10_000
+  require judge(record, false, at, policy).wait() == retry_at - at
+
+  claim judge(
+    judge(record, false, at, policy).record_after(record, at),
+    is_trusted,
+    retry_at,
+    policy,
+  ) is :proper_retry
+}
+
+// What can happen to a record. It's removed when it expires, or is erased.
+pub data Arrival { at: Moment, now: Moment, is_trusted: Bool }
+pub type Event = arrival(Arrival) | removal
+
+spec fn record_after_event(record: Record?, event: Event, policy: Policy) -> Record? {
+  match event {
+    :arrival(Arrival { at, now, is_trusted }) => if policy.is_fresh(at, now) {
+      judge(record, is_trusted, at, policy).record_after(record, at)
+    } else {
+      record
+    }
+    :removal => none
+  }
+}
+
+spec fn record_after_events(record: Record?, events: [Event], policy: Policy) -> Record? {
+  last = events.last() else return record
+  record_after_event(record_after_events(record, events[..events.size - 1], policy), last, policy)
+}
+
+// Once a request has been answered, no copy of it counts as a retry, whatever happens in between.
+// It takes for granted that the clock isn't set back to before that answer.
+pub proof fn duplicate_never_counts(
+  record: Record?,
+  original: Arrival,
+  events: [Event],
+  is_trusted: Bool,
+  policy: Policy,
+) {
+  require policy.is_fresh(original.at, original.now)
+  require every event in events {
+    if event is :arrival(later) { later.now >= original.now }
+  }
+
+  spec answered = record_after_event(record, :arrival(original), policy)
+  claim judge(record_after_events(answered, events, policy), is_trusted, original.at, policy)
+    is not :proper_retry
+
+  if not events.is_empty() {
+    duplicate_never_counts(record, original, events[..events.size - 1], is_trusted, policy)
   }
 }

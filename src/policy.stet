@@ -13,4 +13,8 @@ pub data Policy {
   where 0s < tolerance and tolerance + tolerance < delay < retry_window <= retention
 
 // Whether a request that was made at `at` may still be carried out.
-pub fn Policy.is_fresh(self, at: Moment, now: Moment) -> Bool { (now - at).abs() <= @tolerance }
+pub fn Policy.is_fresh(self, at: Moment, now: Moment) -> Bool {
+  claim result == (-@tolerance <= now - at <= @tolerance)
+
+  (now - at).abs() <= @tolerance
+}

@@ -61,6 +61,23 @@ pub fn State.attempt(
   now: Moment,
   policy: Policy,
 ) -> Verdict? {
+  claim (result is not none) == policy.is_fresh(at, now)
+  claim @records.differs_only_at(old @records, relationship)
+
+  spec before = (old @records).row(relationship)
+
+  // The record changes just as `judge` says, so what's proved of that holds here.
+  claim if result is some(verdict) {
+    verdict == greylist.judge(
+      before,
+      (old self).is_trusted(relationship.network, at, policy),
+      at,
+      policy,
+    ) and @records.row(relationship) == verdict.record_after(before, at)
+  } else {
+    @records.row(relationship) == before
+  }
+
   if not policy.is_fresh(at, now) { return none }
   is_trusted = @is_trusted(relationship.network, at, policy)
   verdict = greylist.judge(@records.get(relationship), is_trusted, at, policy)
