@@ -34,6 +34,9 @@ fn remove_all(remove_batch: pure fn(edit State, Moment) -> Int uses nothing) {
 // Removes a person's records, and rewrites the files. It does that even if there are no records,
 // since the files may have some that have expired, or that an interrupted erasure removed.
 pub fn erase(person: Pseudonym) {
+  claim if succeeds { saved_state.Database.erase_removed_data returned _ }
+  claim before saved_state.Database.erase_removed_data(_) { remove_all returned _ }
+
   remove_all((state, _) => state.remove_person(person, batch_size))
   database.erase_removed_data()
 }

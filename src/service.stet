@@ -2,6 +2,7 @@
 import keys
 import tasks
 import server/rules
+import server/saved_state
 import ./addresses
 import ./forgetting
 import ./networks { Networks }
@@ -11,7 +12,7 @@ import ./pseudonyms { Pseudonymizer }
 import ./state { Relationship, database }
 
 // How long a verdict may wait for its turn to be saved. A sync that has begun isn't cut short.
-const verdict_time_limit = 2s
+const verdict_time_limit = 5s
 
 pub data Service {
   policy: Policy,
@@ -23,6 +24,9 @@ pub data Service {
 // Returns the reply to a datagram, or none if it isn't signed. Its sender's address may be forged,
 // so a reply could be used to flood someone else.
 pub fn Service.respond(self, datagram: [u8]) -> Text? {
+  claim before saved_state.Database.change(_, _, _) { keys.verify returned some(_) }
+  claim if succeeds and result is not none { keys.verify returned some(_) }
+
   envelope = try protocol.open_envelope(datagram, @request_key)
   reply: Reply = match envelope.request() {
     some(Request { at, command: :check(attempt) }) => @check_attempt(attempt, at)
@@ -56,6 +60,8 @@ fn Service.check_attempt(self, attempt: Attempt, at: Moment) -> Reply {
 }
 
 fn Service.erase(self, address: Str, at: Moment) -> Reply {
+  claim if succeeds and result is :erased { forgetting.erase returned _ }
+
   if not @policy.is_fresh(at, Clock.now()) { return :stale }
   person = @pseudonyms.of_address(addresses.mailbox(address))
   forgetting.erase(person) catch e {

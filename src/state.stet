@@ -102,10 +102,24 @@ pub fn State.remove_expired(edit self, now: Moment, policy: Policy, limit: Size)
 
 // Removes up to `limit` of the records that have this recipient or sender, and returns how many.
 pub fn State.remove_person(edit self, person: Pseudonym, limit: Size) -> Int {
+  // Nobody else's record is touched, and none of this person's is left after a short batch.
+  claim every key: Relationship {
+    if key.recipient != person and key.sender != person {
+      @records.row(key) == (old @records).row(key)
+    } else {
+      result == limit or @records.row(key) is none
+    }
+  }
+
   @remove(@records.all_with_key(it => it.people, person).limit(limit).keys())
 }
 
 fn State.remove(edit self, relationships: [Relationship]) -> Size {
+  claim result == relationships.size
+  claim every key: Relationship {
+    @records.row(key) == if relationships.has(key) { none } else { (old @records).row(key) }
+  }
+
   for relationship in relationships { @records.remove(relationship) }
   relationships.size
 }
