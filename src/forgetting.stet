@@ -8,8 +8,9 @@ import ./state { State, database }
 
 const sweep_interval = 1m
 
-// Verdicts wait for each change, so a large removal is made in several.
-const batch_size = 1_000
+// Verdicts wait for each change, so a large removal is made in several. A batch also has to fit in
+// the store's reserve when memory is full, which one of 1,000 records doesn't.
+const batch_size = 100
 const batch_time_limit = 5s
 
 // A removed record stays in the store's files until they're rewritten.
@@ -44,7 +45,10 @@ pub fn erase(person: Pseudonym) {
 // Removes the expired records, at once and then at every interval, until it's canceled.
 pub fn sweep_regularly(policy: Policy) {
   loop {
-    remove_all((state, now) => state.remove_expired(now, policy, batch_size)) catch e {
+    // A sweep that's stopped for lack of memory mustn't end the server.
+    tasks.isolated(
+      () => remove_all((state, now) => state.remove_expired(now, policy, batch_size))
+    ) catch e {
       Log.line("can't remove the expired records: {e}")
     }
 

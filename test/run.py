@@ -1,10 +1,13 @@
 #!/usr/bin/env python3
-"""Tries the built server with real sockets and files: a load, a kill, an erasure and the largest
-datagrams. The test runner sets PROGRAM and PORT. SENDERS sets the size of the load."""
+"""Tries the built server with real sockets and files: a load, a kill, an erasure, the largest
+datagrams and full memory. The test runner sets PROGRAM and PORT. SENDERS sets the size of the load."""
 import collections
+import contextlib
 import hmac
+import itertools
 import os
 import pathlib
+import shutil
 import socket
 import subprocess
 import time
@@ -12,25 +15,31 @@ import time
 PORT = int(os.environ["PORT"])
 SENDERS = int(os.environ.get("SENDERS", 20_000))
 REQUEST_KEY = os.urandom(32).hex()
-PSEUDONYM_KEY = os.urandom(32).hex()
+# The store escapes some bytes. With this key, the pseudonyms that are looked for have none of them.
+PSEUDONYM_KEY = "p" * 32
 DELAY = 21
 MAX_DATAGRAM_SIZE = 8192
 MAX_IN_FLIGHT = 100
 MAX_RESENDS = 9
 
 client = socket.socket(socket.AF_INET, socket.SOCK_DGRAM)
-client.settimeout(1)
 
 
-def start():
+@contextlib.contextmanager
+def running_server(**variables):
+    """Starts the server, and kills it at the end of the block."""
     server = subprocess.Popen(
         [os.environ["PROGRAM"], "--listen", f"127.0.0.1:{PORT}", "--data", "data",
          "--delay", f"{DELAY}s", "--tolerance", "10s"],
         env={**os.environ, "REQUEST_KEY": REQUEST_KEY, "PSEUDONYM_KEY": PSEUDONYM_KEY,
-             "BACKUP_SENT": "none"},
+             "BACKUP_SENT": "none", **variables},
         stdout=subprocess.PIPE)
-    assert server.stdout.readline().startswith(b"listening"), "the server didn't start"
-    return server
+    try:
+        assert server.stdout.readline().startswith(b"listening"), "the server didn't start"
+        yield server
+    finally:
+        server.kill()
+        server.wait()
 
 
 def sign(command):
@@ -38,8 +47,9 @@ def sign(command):
     return hmac.digest(REQUEST_KEY.encode(), body, "sha256").hex().encode() + b"\t" + body
 
 
-def send_all(commands):
+def send_all(commands, resend_after=1):
     """Sends many requests at once, and again if there's no reply. Counts the replies' first words."""
+    client.settimeout(resend_after)
     commands, in_flight, outcomes, resends = iter(commands), {}, collections.Counter(), 0
     while True:
         while len(in_flight) < MAX_IN_FLIGHT and (command := next(commands, None)):
@@ -62,16 +72,16 @@ def send_all(commands):
             outcomes[b" ".join(words).decode()] += 1
 
 
-def expect(what, commands, outcomes):
+def expect(what, commands, outcomes, resend_after=1):
     began = time.time()
-    actual = send_all(commands)
+    actual = send_all(commands, resend_after)
     assert actual == outcomes, f"{what}: {actual}"
     print(f"{what}: {time.time() - began:.2f} s")
 
 
-def load():
+def load(count):
     """Half of this mail is for Ann, so erasing her takes many batches."""
-    for i in range(SENDERS):
+    for i in range(count):
         recipient = b"ann" if i % 2 else b"user%d" % i
         yield b"CHECK\t10.%d.%d.1\tsender%d@far.test\t%s@example.ch" % (
             i >> 8 & 255, i & 255, i, recipient)
@@ -94,27 +104,42 @@ def files_have(piece):
     return any(piece in file.read_bytes() for file in pathlib.Path("data").iterdir())
 
 
-server = start()
-try:
-    expect("first attempts", load(), {"DEFER": SENDERS})
-    wait_ends = time.time() + DELAY
+def expect_erasure(address):
+    assert files_have_pseudonym(address)
+    expect("erasure", [b"ERASE\t" + address], {"ERASED": 1}, resend_after=60)
+    assert not files_have_pseudonym(address)
 
-    fillers = [b"a", b"prvs==", b"srs0====", b"\xff", "\u0308\u0323".encode(), b"bounce-1-"]
-    largest = [padded_attempt(filler, MAX_DATAGRAM_SIZE) for filler in fillers]
-    expect("largest datagrams", largest, {"DEFER": len(fillers)})
 
-    server.kill()
-    server.wait()
-    server = start()
-    time.sleep(max(wait_ends - time.time(), 0))
-    expect("retries after a kill", load(), {"ACCEPT retried": SENDERS})
+def test_load():
+    with running_server():
+        expect("first attempts", load(SENDERS), {"DEFER": SENDERS})
+        wait_ends = time.time() + DELAY
 
-    assert files_have_pseudonym(b"ann@example.ch") and not files_have(b"example")
-    expect("erasure", [b"ERASE\tann@example.ch"], {"ERASED": 1})
-    assert not files_have_pseudonym(b"ann@example.ch")
-    assert files_have_pseudonym(b"user0@example.ch")
+        fillers = [b"a", b"prvs==", b"srs0====", b"\xff", "\u0308\u0323".encode(), b"bounce-1-"]
+        largest = [padded_attempt(filler, MAX_DATAGRAM_SIZE) for filler in fillers]
+        expect("largest datagrams", largest, {"DEFER": len(fillers)})
 
-    server.terminate()
-    assert server.wait(30) == 0, "the server didn't stop cleanly"
-finally:
-    server.kill()
+    with running_server() as server:
+        time.sleep(max(wait_ends - time.time(), 0))
+        expect("retries after a kill", load(SENDERS), {"ACCEPT retried": SENDERS})
+
+        assert not files_have(b"example")
+        expect_erasure(b"ann@example.ch")
+        assert files_have_pseudonym(b"user0@example.ch")
+
+        server.terminate()
+        assert server.wait(30) == 0, "the server didn't stop cleanly"
+
+
+def test_full_memory():
+    with running_server(STET_MEMORY="64M"):
+        senders = load(1_000_000)
+        while (outcomes := send_all(itertools.islice(senders, 1000))) != {"ACCEPT unsaved": 1000}:
+            assert outcomes and set(outcomes) <= {"DEFER", "ACCEPT unsaved"}, outcomes
+        expect_erasure(b"ann@example.ch")
+        expect("with room again", [b"CHECK\t192.0.2.1\tbo@far.test\turs@example.ch"], {"DEFER": 1})
+
+
+for test in [test_load, test_full_memory]:
+    test()
+    shutil.rmtree("data")
