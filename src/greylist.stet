@@ -44,6 +44,13 @@ pub fn judge(record: Record?, is_trusted: Bool, at: Moment, policy: Policy) -> V
   // **Proper retries** are accepted, and nothing else counts as one.
   claim (result is :proper_retry) == is_proper_retry(record, at, policy)
 
+  // **Only a proper retry passes,** and a new record has the time of the attempt that made it.
+  claim result.record_after(record, at) == record
+    or result.record_after(record, at) == Record {
+      stage: if is_proper_retry(record, at, policy) { :passed } else { :waiting },
+      since: at,
+    }
+
   // **Early retries** leave the record as it is.
   claim if record is some(found)
       and found.stage is :waiting
