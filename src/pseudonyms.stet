@@ -1,6 +1,5 @@
 // Turns names into keyed hashes, which are all that the saved state has of them. Without the key,
 // nobody can tell whose a record is, even by trying addresses.
-import arrays
 import keys
 
 pub type Pseudonym = [u8; 16]
@@ -11,7 +10,11 @@ pub fn Pseudonymizer.new(key: keys.Key) -> Pseudonymizer { Pseudonymizer { key }
 
 fn Pseudonymizer.hash(self, message: keys.Message) -> Pseudonym {
   match Keys.sign(@key, message) {
-    :ok(mac) => arrays.filled_by(i => mac[i])
+    :ok(mac) => {
+      var pseudonym: Pseudonym = [0; 16]
+      for i in 0..pseudonym.size { pseudonym[i] = mac[i] }
+      pseudonym
+    }
     :refused => panic("the key is long enough, and has no other job")
     :timed_out | :canceled | :malformed => fail NoAnswer {}
   }
