@@ -21,7 +21,7 @@ SPEC.md is a brief, so these were decided without the owner.
 - A sender's words that have digits are ignored if `bounce`, `bounces` or `return` is a word of its local part or the first label of its domain. A local part with a word of 16 or more hex digits is ignored altogether.
 - Where pools overlap, the narrowest range wins. The same range in two pools is refused. Renaming a pool makes it a new network.
 - Mail that's accepted as `trusted` or `known` leaves no trace.
-- An erasure also removes the records that have the address as their sender, and the trust that any of those records gave.
+- An erasure also removes the records that have the address as their sender, and the trust that any of those records gave. If it looks like a bounce address, that includes the records of the other addresses that count as the same sender, but not the mail that those received.
 - An erasure isn't a ban. A later `CHECK` makes a new hashed record, even if it's a copy that was delayed by less than the tolerance.
 - An expired record stops counting at once. It's removed within the tolerance and a minute, and leaves the files within another hour. Nothing is removed while the server is stopped.
 - Backups and freed disk blocks are beyond an erasure's reach, so don't back the data up, and encrypt the disk.

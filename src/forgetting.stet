@@ -3,8 +3,7 @@ import tasks
 import server/rules
 import server/saved_state
 import ./policy { Policy }
-import ./pseudonyms { Pseudonym }
-import ./state { State, database }
+import ./state { Person, State, database }
 
 const sweep_interval = 1m
 
@@ -34,7 +33,7 @@ fn remove_all(remove_batch: pure fn(edit State, Moment) -> Int uses nothing) {
 
 // Removes a person's records, and rewrites the files. It does that even if there are no records,
 // since the files may have some that have expired, or that an interrupted erasure removed.
-pub fn erase(person: Pseudonym) {
+pub fn erase(person: Person) {
   claim if succeeds { saved_state.Database.erase_removed_data returned _ }
   claim before saved_state.Database.erase_removed_data(_) { remove_all returned _ }
 

@@ -113,9 +113,22 @@ test "a retry is recognized though its bounce address has changed" {
   with_server(() => {
     expect ask(from: "prvs=0001aaaaaa=bo@far.test") == "DEFER 300"
     expect ask(from: "") == "DEFER 300"
+    expect ask(from: "news-return-41@list.test") == "DEFER 300"
+    expect ask(from: "0100018d2f3a4b5c-1a2b@esp.test") == "DEFER 300"
     wait(5m)
     expect ask(from: "prvs=0002bbbbbb=Bo@far.test", to: "Ann@Example.ch") == "ACCEPT retried"
     expect ask(from: "") == "ACCEPT retried"
+    expect ask(from: "news-return-5200@list.test") == "ACCEPT retried"
+    expect ask(from: "0100018d2f3a4fff-abcd@esp.test") == "ACCEPT retried"
+  })
+}
+
+test "mail for another recipient isn't a retry, though both look like bounce addresses" {
+  with_server(() => {
+    expect ask(to: "return-1@example.ch") == "DEFER 300"
+    wait(5m)
+    expect ask(to: "return-2@example.ch") == "DEFER 300"
+    expect ask(to: "return-1@example.ch") == "ACCEPT retried"
   })
 }
 
@@ -292,6 +305,36 @@ test "an erasure removes all of a person's records, under any spelling, and nobo
     expect record_count() == 1
     expect ask(from: "a@far.test", to: "urs@example.ch") == "ACCEPT known"
     expect ask(from: "a@far.test", to: traceable_address) == "DEFER 300"
+  })
+}
+
+// A sender's spelling differs from the mailbox's in all but the first of these.
+const erasable_addresses: List<Text> = [
+  "ann.1984@example.ch",
+  "return-1@example.ch",
+  "ann.return@example.ch",
+  "ann1@bounce.example.ch",
+  "0123456789abcdef@example.ch",
+]
+
+test "an erasure finds what any address left, as a recipient or as a sender" {
+  with_server(() => {
+    expect ask() == "DEFER 300"
+    for address in erasable_addresses {
+      expect ask(to: address) == "DEFER 300" and ask(from: address) == "DEFER 300"
+      expect record_count() == 3
+      expect erase(address) == "ERASED"
+      expect record_count() == 1
+    }
+  })
+}
+
+test "an erasure spares a recipient whose address would be the same sender" {
+  with_server(() => {
+    expect ask(to: "ann-return@example.ch") == "DEFER 300"
+    expect ask(to: "return-2@example.ch") == "DEFER 300"
+    expect erase(each("ann.return@example.ch", "return-1@example.ch")) == "ERASED"
+    expect record_count() == 2
   })
 }
 

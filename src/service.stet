@@ -9,7 +9,7 @@ import ./networks { Networks }
 import ./policy { Policy }
 import ./protocol { Attempt, Reply, Request }
 import ./pseudonyms { Pseudonymizer }
-import ./state { Relationship, database }
+import ./state { Person, Relationship, database }
 
 // How long a verdict may wait for its turn to be saved. A sync that has begun isn't cut short.
 const verdict_time_limit = 5s
@@ -63,7 +63,11 @@ fn Service.erase(self, address: Str, at: Moment) -> Reply {
   claim if succeeds and result is :erased { forgetting.erase returned _ }
 
   if not @policy.is_fresh(at, Clock.now()) { return :stale }
-  person = @pseudonyms.of_address(addresses.mailbox(address))
+  person = Person {
+    as_sender: @pseudonyms.of_address(addresses.sender(address)),
+    as_recipient: @pseudonyms.of_address(addresses.mailbox(address)),
+  }
+
   forgetting.erase(person) catch e {
     Log.line("can't finish an erasure: {e}")
     return :not_erased

@@ -8,17 +8,22 @@ import ./pseudonyms { Pseudonym }
 pub data Relationship { network: Pseudonym, sender: Pseudonym, recipient: Pseudonym }
 pub Relationship is Ordered
 
+// What one address is saved as on each side of a relationship. The two differ if the address looks
+// like a bounce address.
+pub data Person { as_sender: Pseudonym, as_recipient: Pseudonym }
+
 data RecordIndexes {
   retries: store.Index<(Pseudonym, Moment)>,  // each network's successful retries
-  people: store.Index<Pseudonym>,             // the records that have an address, on either side
-  dates: store.Index<(Text, Moment)>,         // the records of each stage, oldest first
+  senders: store.Index<Pseudonym>,
+  recipients: store.Index<Pseudonym>,
+  dates: store.Index<(Text, Moment)>,  // the records of each stage, oldest first
 }
 
 RecordIndexes is store.Indexes<Relationship, Record> {
   fn add_keys(edit self, relationship: Relationship, record: Record) {
     if record.stage is :passed { @retries.add((relationship.network, record.since)) }
-    @people.add(relationship.sender)
-    @people.add(relationship.recipient)
+    @senders.add(relationship.sender)
+    @recipients.add(relationship.recipient)
     @dates.add((record.stage.name, record.since))
   }
 }
@@ -101,17 +106,20 @@ pub fn State.remove_expired(edit self, now: Moment, policy: Policy, limit: Size)
 }
 
 // Removes up to `limit` of the records that have this recipient or sender, and returns how many.
-pub fn State.remove_person(edit self, person: Pseudonym, limit: Size) -> Int {
+pub fn State.remove_person(edit self, person: Person, limit: Size) -> Int {
   // Nobody else's record is touched, and none of this person's is left after a short batch.
   claim every key: Relationship {
-    if key.recipient != person and key.sender != person {
+    if key.recipient != person.as_recipient and key.sender != person.as_sender {
       @records.row(key) == (old @records).row(key)
     } else {
       result == limit or @records.row(key) is none
     }
   }
 
-  @remove(@records.all_with_key(it => it.people, person).limit(limit).keys())
+  received = @records.all_with_key(it => it.recipients, person.as_recipient)
+  removed = @remove(received.limit(limit).keys())
+  sent = @records.all_with_key(it => it.senders, person.as_sender)
+  removed + @remove(sent.limit(limit - removed).keys())
 }
 
 fn State.remove(edit self, relationships: [Relationship]) -> Size {

@@ -21,7 +21,7 @@ type Step =
   | duplicate(earlier: u8)
   | pause(Pause)
   | sweep
-  | erase(Name)
+  | erase(as_sender: Name, as_recipient: Name)
 
 fn pseudonym(name: Name) -> Pseudonym { [u8(name); 16] }
 
@@ -56,9 +56,9 @@ fn Model.attempt(edit self, mail: Mail, at: Int, now: Int) -> Verdict? {
   :first_attempt(3s)
 }
 
-fn Model.erase(edit self, person: Name) {
-  @first_tried.retain((mail, _) => mail.sender != person and mail.recipient != person)
-  @retried.retain((mail, _) => mail.sender != person and mail.recipient != person)
+fn Model.erase(edit self, sender: Name, recipient: Name) {
+  @first_tried.retain((mail, _) => mail.sender != sender and mail.recipient != recipient)
+  @retried.retain((mail, _) => mail.sender != sender and mail.recipient != recipient)
 }
 
 // How many records a request that's still fresh could need.
@@ -103,9 +103,10 @@ fn Run.step(edit self, step: Step) {
       while @state.remove_expired(moment(@now), short_policy, 1) == 1 {}
       expect @state.records.size() == @model.needed_count(@now)
     }
-    :erase(person) => {
-      while @state.remove_person(pseudonym(person), 1) == 1 {}
-      @model.erase(person)
+    :erase(sender, recipient) => {
+      person = Person { as_sender: pseudonym(sender), as_recipient: pseudonym(recipient) }
+      while @state.remove_person(person, 1) == 1 {}
+      @model.erase(sender, recipient)
     }
   }
 }
@@ -122,7 +123,7 @@ test "the state agrees with the model over a long, busy run" {
     mail = Mail { network: rng.below(2), sender: rng.below(2), recipient: rng.below(2) }
     if run.send(mail, run.now + rng.below(3) - 1) == :trusted { trusted_count += 1 }
     run.step(match rng.below(20) {
-      0 => :erase(rng.below(2))
+      0 => :erase(rng.below(2), rng.below(2))
       1..=4 => :sweep
       5..=10 => :pause(1)
       else => :duplicate(u8(rng.below(20)))
