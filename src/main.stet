@@ -35,6 +35,11 @@ data Options is cli.Cli {
     retry_window <= retention, "--retry-window can't be longer than --retention"
 
 fn Options.policy(self) -> Policy {
+  // Every flag is used as it was given.
+  claim result.tolerance == @tolerance and result.delay == @delay
+  claim result.retry_window == @retry_window and result.retention == @retention
+  claim result.trust_after == @trust_after
+
   Policy {
     tolerance: @tolerance,
     delay: @delay,

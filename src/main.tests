@@ -16,8 +16,8 @@ const secrets: List<Text> = ["REQUEST_KEY={request_key}", "PSEUDONYM_KEY={"p".re
 
 const pools = `{"bigmail": ["203.0.113.0/24", "198.18.0.0/15", "2001:db8:b16::/48"]}`
 
-fn with_server(scenario: fn()) {
-  all_settings = places + secrets
+fn with_server(flags: Str = "", scenario: fn()) {
+  all_settings = places + flags.words().map<Text>(word => word) + secrets
   scenarios.run(
     main,
     settings: all_settings.map(it => it[..]),
@@ -471,6 +471,52 @@ test "a key that's missing or short is refused" {
     expect exit_code_with(
       variables: "{each("REQUEST", "PSEUDONYM")}_KEY={each("", "k".repeat(31))}"
     ) == 2
+  })
+}
+
+test "a network is trusted after just as many retries as --trust-after says" {
+  needed = each(1, 2, 4, 7)
+  with_server("--trust-after {needed}", () => {
+    for i in 0..needed { pass(["sender{i}@far.test"]) }
+    expect ask(from: "new@far.test") == "ACCEPT trusted"
+  })
+}
+
+test "the window opens after --delay, and closes after --retry-window" {
+  (delay, window) = each((3m, 20m), (1h, day * 3))
+  with_server("--delay {delay} --retry-window {window}", () => {
+    deferral = "DEFER {delay.seconds()}"
+    for name in ["prompt", "slow", "late"] { expect ask(from: "{name}@far.test") == deferral }
+    move_clock(delay - 2s)
+    expect ask(from: "prompt@far.test") == "DEFER 2"
+    move_clock(2s)
+    expect ask(from: "prompt@far.test") == "ACCEPT retried"
+    move_clock(window - delay - 2s)
+    expect ask(from: "slow@far.test") == "ACCEPT retried"
+    move_clock(2s)
+    expect ask(from: "late@far.test") == deferral
+  })
+}
+
+test "a sender is known, and its network trusted, for as long as --retention says" {
+  retention = each(day * 3, day * 90)
+  with_server("--retention {retention} --trust-after 1", () => {
+    pass(["bo@far.test"])
+    move_clock(retention - 2s)
+    expect ask() == "ACCEPT known" and ask(from: "new@far.test") == "ACCEPT trusted"
+    move_clock(2s)
+    expect ask() == "DEFER 300" and ask(from: "new@far.test") == "DEFER 300"
+  })
+}
+
+test "a request's time may be as far off as --tolerance says" {
+  (tolerance, direction) = (each(5s, 2m), each(-1, 1))
+  with_server("--tolerance {tolerance}", () => {
+    (too_far, near) = ((tolerance + 2s) * direction, (tolerance - 2s) * direction)
+    expect send(attempt(skew: too_far)) == "ERROR stale"
+    expect send(attempt(skew: near)) == "DEFER 300"
+    expect send(request("ERASE\tann@example.ch", too_far)) == "ERROR stale"
+    expect send(request("ERASE\tann@example.ch", near)) == "ERASED"
   })
 }
 
