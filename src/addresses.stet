@@ -15,8 +15,23 @@ pub fn mailbox(text: Str) -> Text { mailbox_of(text).text() }
 
 // The same, but also without the numbers that a bounce address gets for each message.
 pub fn sender(text: Str) -> Text {
+  // Ordinary senders aren't merged: each is just its mailbox.
+  claim if not mailbox_of(text).may_have_ids() { result == mailbox(text) }
+
+  // No sender can pass for one of another domain.
+  claim result.ends_with("@{mailbox_of(text).domain}")
+
   address = mailbox_of(text)
   Address { ..address, local: address.local_without_ids() }.text()
+}
+
+// The rule in NOTES.md, written out so that a change to the constants above can't change it too.
+spec fn Address.may_have_ids(self) -> Bool {
+  (@domain.cut('.').0 is "bounce" | "bounces" | "return")
+    or any word in @local.split_in(word_separators).list() {
+      (word is "bounce" | "bounces" | "return")
+        or (word.size >= 16 and every byte in word { byte is '0'..='9' | 'a'..='f' | 'A'..='F' })
+    }
 }
 
 fn Address.text(self) -> Text { "{@local}@{@domain}" }

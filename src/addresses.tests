@@ -51,6 +51,44 @@ test "different senders stay different" {
   expect Set.of(senders.map(sender)).size == senders.size
 }
 
+test "it takes a word of 16 hex digits to make a message id" {
+  size = each(1..=40)
+  (one, other) = ("0123456789abcdef".repeat(3)[..size], "f".repeat(size))
+  (before, after) = each(("", ""), ("ann.", ""), ("", "-ann"))
+  expect (sender("{before}{one}{after}@far.test") == sender("{before}{other}{after}@far.test"))
+    == (size >= 16)
+}
+
+test "a long word that isn't all hex digits is no message id" {
+  address =
+    each("0123456789abcdeg@far.test", "g0123456789abcdef@far.test", "01234567.89abcdef@x.ch")
+  expect sender(address) == address
+}
+
+test "any bounce word, between any separators, makes a sender's numbers ignored" {
+  (word, mark) = (each("bounce", "bounces", "return"), each("-", ".", "_", "=", "/"))
+  expect sender("news{mark}{word}{mark}41@list.test")
+    == sender("news{mark}{word}{mark}x7@list.test")
+  expect sender("news{mark}41@{word}.list.test") == sender("news{mark}x7@{word}.list.test")
+}
+
+test "a word that only resembles a bounce word doesn't" {
+  address = each(
+    "returns-41@shop.test",
+    "bouncer.41@club.test",
+    "noreturn-41@shop.test",
+    "bounce41@shop.test",
+    "ann.41@bounceback.test",
+    "ann.41@mail.bounce.test",
+  )
+  expect sender(address) == address
+}
+
+test "senders of different domains are never one" {
+  local = each("ann", "return-41", "0123456789abcdef", "prvs=0123abcdef=ann", "")
+  expect sender("{local}@mx1.far.test") != sender("{local}@mx2.far.test")
+}
+
 test "two mailboxes that look like bounce addresses are still two mailboxes" {
   expect mailbox("return-1@example.ch") != mailbox("return-2@example.ch")
 }
