@@ -24,6 +24,7 @@ SPEC.md is a brief, so these were decided without the owner.
 - An erasure also removes the records that have the address as their sender, and the trust that any of those records gave. If it looks like a bounce address, that includes the records of the other addresses that count as the same sender, but not the mail that those received.
 - An erasure isn't a ban. A later `CHECK` makes a new hashed record, even if it's a copy that was delayed by less than the tolerance.
 - An expired record stops counting at once. It's removed within the tolerance and a minute, and leaves the files within another hour. Nothing is removed while the server is stopped.
+- The data folder and its files are created private to the server's user, whatever the umask.
 - Backups and freed disk blocks are beyond an erasure's reach, so don't back the data up, and encrypt the disk.
 - A changed policy applies to the records that are already saved.
 - A record that's dated further ahead than its lifetime, by clocks that were wrong, counts as expired.

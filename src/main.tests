@@ -1,10 +1,13 @@
 // These tests run the real main on a simulated network, disk and clock.
 import codec
+import file_details
+import io
 import sha256
 import tasks
 import server/scenarios {
-  checkpoint, count_files_containing, count_writes_containing, day, kill, move_clock, power_loss,
-  run_command, send_sigterm, set_disk_fault, start, stored_rows, udp_connect_to, wait, write_bytes,
+  checkpoint, count_files_containing, count_writes_containing, day, kill, main_host, move_clock,
+  power_loss, run_command, send_sigterm, set_disk_fault, start, stored_rows, udp_connect_to, wait,
+  write_bytes,
 }
 
 with scenarios
@@ -450,6 +453,19 @@ test "no address is ever written to the disk or the log" {
     for text in ["192.0.2", "far.test", "example.ch"] {
       expect count_writes_containing(text) == 0 and since.places_reached(text).is_empty()
     }
+  })
+}
+
+// The store makes its own files private, which test/run.py checks. This is for any other file.
+test "a file that the server's process creates is private" {
+  with_no_server(() => {
+    mode = main_host().run_function(() => {
+      expect main() fails  // It has no flags, so it stops soon after it has begun.
+      io.save("other.txt", "")
+      file_details.metadata("other.txt", follow: false)?.mode
+    })
+
+    expect mode == 0o600
   })
 }
 

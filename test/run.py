@@ -1,6 +1,7 @@
 #!/usr/bin/env python3
 """Tries the built server with real sockets and files: a load, a kill, an erasure, the largest
-datagrams and full memory. The test runner sets PROGRAM and PORT. SENDERS sets the size of the load."""
+datagrams, file modes and full memory. The test runner sets PROGRAM and PORT. SENDERS sets the size
+of the load."""
 import collections
 import contextlib
 import hmac
@@ -9,6 +10,7 @@ import os
 import pathlib
 import shutil
 import socket
+import stat
 import subprocess
 import time
 
@@ -33,7 +35,7 @@ def running_server(**variables):
          "--delay", f"{DELAY}s", "--tolerance", "10s"],
         env={**os.environ, "REQUEST_KEY": REQUEST_KEY, "PSEUDONYM_KEY": PSEUDONYM_KEY,
              "BACKUP_SENT": "none", **variables},
-        stdout=subprocess.PIPE)
+        stdout=subprocess.PIPE, umask=0)  # So that only the server can make its files private.
     try:
         assert server.stdout.readline().startswith(b"listening"), "the server didn't start"
         yield server
@@ -104,6 +106,12 @@ def files_have(piece):
     return any(piece in file.read_bytes() for file in pathlib.Path("data").iterdir())
 
 
+def expect_private_files():
+    folder = pathlib.Path("data")
+    modes = {path.name: stat.filemode(path.stat().st_mode) for path in [folder, *folder.iterdir()]}
+    assert set(modes.values()) == {"drwx------", "-rw-------"}, modes
+
+
 def expect_erasure(address):
     assert files_have_pseudonym(address)
     expect("erasure", [b"ERASE\t" + address], {"ERASED": 1}, resend_after=60)
@@ -118,6 +126,7 @@ def test_load():
         fillers = [b"a", b"prvs==", b"srs0====", b"\xff", "\u0308\u0323".encode(), b"bounce-1-"]
         largest = [padded_attempt(filler, MAX_DATAGRAM_SIZE) for filler in fillers]
         expect("largest datagrams", largest, {"DEFER": len(fillers)})
+        expect_private_files()
 
     with running_server() as server:
         time.sleep(max(wait_ends - time.time(), 0))
@@ -129,6 +138,7 @@ def test_load():
 
         server.terminate()
         assert server.wait(30) == 0, "the server didn't stop cleanly"
+        expect_private_files()
 
 
 def test_full_memory():
