@@ -26,7 +26,7 @@ pub fn Stage.lifetime(self, policy: Policy) -> Duration {
 
 // A record that's dated far ahead comes from clocks that have since been put right. It doesn't
 // count, or its sender would have to wait until that date.
-fn Record.is_live(self, at: Moment, policy: Policy) -> Bool {
+pub fn Record.is_live(self, at: Moment, policy: Policy) -> Bool {
   (at - @since).abs() < @stage.lifetime(policy)
 }
 

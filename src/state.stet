@@ -5,6 +5,10 @@ import ./greylist { Record, Stage, Verdict }
 import ./policy { Policy }
 import ./pseudonyms { Pseudonym }
 
+// The store counts any number of retries at once, but a proof can only follow a walk through them.
+// Up to this many, the walk costs much less than saving a verdict.
+const max_walked_retries = 20
+
 pub data Relationship { network: Pseudonym, sender: Pseudonym, recipient: Pseudonym }
 pub Relationship is Ordered
 
@@ -12,8 +16,12 @@ pub Relationship is Ordered
 // like a bounce address.
 pub data Person { as_sender: Pseudonym, as_recipient: Pseudonym }
 
+// A proof can follow a range of an index whose keys are numbers, but not bytes. Without the key,
+// nobody can make two networks share this number.
+fn short_id(network: Pseudonym) -> u64 { network.be64(0) else panic("a pseudonym has 16 bytes") }
+
 data RecordIndexes {
-  retries: store.Index<(Pseudonym, Moment)>,  // each network's successful retries
+  retries: store.Index<(u64, Moment)>,  // each network's successful retries
   senders: store.Index<Pseudonym>,
   recipients: store.Index<Pseudonym>,
   dates: store.Index<(Text, Moment)>,  // the records of each stage, oldest first
@@ -21,7 +29,7 @@ data RecordIndexes {
 
 RecordIndexes is store.Indexes<Relationship, Record> {
   fn add_keys(edit self, relationship: Relationship, record: Record) {
-    if record.stage is :passed { @retries.add((relationship.network, record.since)) }
+    if record.stage is :passed { @retries.add((short_id(relationship.network), record.since)) }
     @senders.add(relationship.sender)
     @recipients.add(relationship.recipient)
     @dates.add((record.stage.name, record.since))
@@ -47,14 +55,80 @@ pub fn State.adopt_key(edit self, fingerprint: Pseudonym) -> Bool {
   @key_fingerprint == fingerprint
 }
 
+// Whether this relationship is one of the network's successful retries, and is still remembered.
+spec fn State.vouches(
+  self,
+  key: Relationship,
+  network: Pseudonym,
+  at: Moment,
+  policy: Policy,
+) -> Bool {
+  key.network == network
+    and @records.row(key) is some(record)
+    and record.stage is :passed
+    and -policy.retention < at - record.since < policy.retention
+}
+
+spec fn State.retries_of(self, network: Pseudonym, at: Moment, policy: Policy) -> [Relationship] {
+  claim result.all_distinct(key => key)
+  claim every key: Relationship { result.has(key) == @vouches(key, network, at, policy) }
+
+  @records.contents().keys().filter(key => @vouches(key, network, at, policy))
+}
+
 // Trust isn't saved, but is counted from the records. So a relationship can't count twice, and
 // trust ends with its evidence.
 fn State.is_trusted(self, network: Pseudonym, at: Moment, policy: Policy) -> Bool {
-  retries = @records
+  spec retries = @retries_of(network, at, policy)
+  claim if policy.trust_after <= 20 { result == (retries.size >= policy.trust_after) }
+
+  if policy.trust_after > max_walked_retries {
+    return @records
+        .all_by(it => it.retries)
+        .after((short_id(network), at - policy.retention))
+        .before((short_id(network), at + policy.retention))
+        .count()
+      >= policy.trust_after
+  }
+
+  found = @find_retries(network, at, policy)
+  proof {
+    pigeonhole(found.keys(), key => key, retries)
+    if found.size < policy.trust_after { pigeonhole(retries, key => key, found.keys()) }
+  }
+
+  found.size == policy.trust_after
+}
+
+// Stops as soon as it has enough for the network to be trusted.
+fn State.find_retries(self, network: Pseudonym, at: Moment, policy: Policy) -> Set<Relationship> {
+  claim result.size <= policy.trust_after
+  claim every key in result { @vouches(key, network, at, policy) }
+  claim result.size == policy.trust_after or every key: Relationship {
+    if @vouches(key, network, at, policy) { result.has(key) }
+  }
+
+  candidates = @records
     .all_by(it => it.retries)
-    .after((network, at - policy.retention))
-    .before((network, at + policy.retention))
-  retries.limit(policy.trust_after).count() == policy.trust_after
+    .from((short_id(network), at - policy.retention))
+    .through((short_id(network), at + policy.retention))
+  var found = Set<Relationship>()
+  for row in candidates {
+    invariant found.size < policy.trust_after
+    invariant every key in found { @vouches(key, network, at, policy) }
+    invariant every key: Relationship {
+      if @vouches(key, network, at, policy) { found.has(key) or _rest.rows_left().has(key) }
+    }
+
+    (relationship, record) = (row.key(), row.value())
+    if relationship.network == network and record.stage is :passed and record.is_live(at, policy) {
+      found.add(relationship)
+    }
+
+    if found.size == policy.trust_after { break }
+  }
+
+  found
 }
 
 // Decides on a delivery attempt that was made at `at`, and remembers what it has to. Returns none

@@ -132,3 +132,36 @@ test "the state agrees with the model over a long, busy run" {
 
   expect trusted_count > 100
 }
+
+// Takes a relationship through a first attempt at 0 s and a proper retry at `retry_at`.
+fn State.pass(edit self, relationship: Relationship, retry_at: Int, policy: Policy) {
+  expect @attempt(relationship, moment(0), moment(0), policy) == :first_attempt(3s)
+  expect @attempt(relationship, moment(retry_at), moment(retry_at), policy) == :proper_retry
+}
+
+fn numbered(network: Pseudonym, number: Int) -> Relationship {
+  var sender = pseudonym(0)
+  sender[..8].copy_from(u64(number).be_bytes())
+  Relationship { network, sender, recipient: pseudonym(0) }
+}
+
+// Above 20, trust is counted in a way that isn't proved.
+test "trust takes just as many remembered retries as the policy says, however many that is" {
+  needed = each(1, 20, 21, 300)
+  policy = Policy { ..short_policy, trust_after: needed }
+  (network, other) = (pseudonym(0), pseudonym(1))
+  var state = State {}
+  state.pass(numbered(other, 0), 5, policy)
+  expect state.attempt(numbered(network, needed), moment(4), moment(4), policy)
+    == :first_attempt(3s)
+  for i in 1..needed { state.pass(numbered(network, i), 5, policy) }
+  expect not state.is_trusted(network, moment(5), policy)
+
+  state.pass(numbered(network, 0), 3, policy)
+  expect state.is_trusted(network, moment(each(-6, 5, 14)), policy)
+  expect not state.is_trusted(network, moment(each(-9, 15)), policy)
+  expect state.is_trusted(other, moment(5), policy) == (needed == 1)
+
+  state.records.put(numbered(network, needed), Record { stage: :passed, since: moment(5) })
+  expect state.is_trusted(network, moment(each(5, 15)), policy)
+}
