@@ -30,6 +30,12 @@ pub fn Record.is_live(self, at: Moment, policy: Policy) -> Bool {
   (at - @since).abs() < @stage.lifetime(policy)
 }
 
+// Whether a sweep at `now` has to remove this record.
+pub spec fn Record.is_overdue(self, now: Moment, policy: Policy) -> Bool {
+  span = policy.tolerance + if @stage is :waiting { policy.retry_window } else { policy.retention }
+  not (now - span < @since < now + span)
+}
+
 // Decides on a delivery attempt that was made at `at`. A proper retry counts as one even if its
 // network is trusted by now, since it's evidence that will keep the network so.
 pub fn judge(record: Record?, is_trusted: Bool, at: Moment, policy: Policy) -> Verdict {
@@ -120,6 +126,24 @@ pub proof fn waiting_as_told_works(
     retry_at,
     policy,
   ) is :proper_retry
+}
+
+// No request that could still be carried out misses a record that a sweep removes.
+pub proof fn overdue_record_is_not_needed(
+  record: Record,
+  is_trusted: Bool,
+  at: Moment,
+  now: Moment,
+  policy: Policy,
+) {
+  // Moments stop at 18,000 years from 1970.
+  require (record.since - Moment.epoch()).abs() <= 24h * 365 * 10_000
+  require record.is_overdue(now, policy), policy.is_fresh(at, now)
+
+  claim judge(record, is_trusted, at, policy) == judge(none, is_trusted, at, policy)
+
+  // Nor does it count toward its network's trust.
+  claim if record.stage is :passed { (at - record.since).abs() >= policy.retention }
 }
 
 // What can happen to a record. It's removed when it expires, or is erased.

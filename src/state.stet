@@ -24,15 +24,21 @@ data RecordIndexes {
   retries: store.Index<(u64, Moment)>,  // each network's successful retries
   senders: store.Index<Pseudonym>,
   recipients: store.Index<Pseudonym>,
-  dates: store.Index<(Text, Moment)>,  // the records of each stage, oldest first
+  waiting: store.Index<Moment>,  // the records of each stage, oldest first
+  passed: store.Index<Moment>,
 }
 
 RecordIndexes is store.Indexes<Relationship, Record> {
   fn add_keys(edit self, relationship: Relationship, record: Record) {
-    if record.stage is :passed { @retries.add((short_id(relationship.network), record.since)) }
     @senders.add(relationship.sender)
     @recipients.add(relationship.recipient)
-    @dates.add((record.stage.name, record.since))
+    match record.stage {
+      :waiting => @waiting.add(record.since)
+      :passed => {
+        @passed.add(record.since)
+        @retries.add((short_id(relationship.network), record.since))
+      }
+    }
   }
 }
 
@@ -167,16 +173,56 @@ pub fn State.attempt(
 // Removes up to `limit` expired records, and returns how many. A record outlasts its lifetime by
 // the tolerance, because a request that was made in time may still be on its way.
 pub fn State.remove_expired(edit self, now: Moment, policy: Policy, limit: Size) -> Int {
-  var removed = 0
-  for stage in Stage.all {
-    span = stage.lifetime(policy) + policy.tolerance
-    too_old = @records.all_by(it => it.dates).under(stage.name).through((stage.name, now - span))
-    removed += @remove(too_old.limit(limit - removed).keys())
-    too_new = @records.all_by(it => it.dates).under(stage.name).from((stage.name, now + span))
-    removed += @remove(too_new.limit(limit - removed).keys())
+  // Only overdue records are removed, and none of those is left after a short batch.
+  claim every key: Relationship {
+    @records.row(key) == (old @records).row(key)
+      or (@records.row(key) is none and (old self).is_overdue(key, now, policy))
   }
 
-  removed
+  claim result >= limit or every key: Relationship { not @is_overdue(key, now, policy) }
+
+  removed = @remove(@find_overdue_waits(now, policy, limit))
+  removed + @remove(@find_overdue_retries(now, policy, limit - removed))
+}
+
+fn State.find_overdue_waits(self, now: Moment, policy: Policy, limit: Size) -> List<Relationship> {
+  claim @lists_overdue(result, :waiting, now, policy, limit)
+
+  span = policy.retry_window + policy.tolerance
+  too_old = @records.all_by(it => it.waiting).through(now - span).limit(limit).keys()
+  too_old + @records.all_by(it => it.waiting).from(now + span).limit(limit - too_old.size).keys()
+}
+
+fn State.find_overdue_retries(
+  self,
+  now: Moment,
+  policy: Policy,
+  limit: Size,
+) -> List<Relationship> {
+  claim @lists_overdue(result, :passed, now, policy, limit)
+
+  span = policy.retention + policy.tolerance
+  too_old = @records.all_by(it => it.passed).through(now - span).limit(limit).keys()
+  too_old + @records.all_by(it => it.passed).from(now + span).limit(limit - too_old.size).keys()
+}
+
+spec fn State.lists_overdue(
+  self,
+  keys: [Relationship],
+  stage: Stage,
+  now: Moment,
+  policy: Policy,
+  limit: Int,
+) -> Bool {
+  keys.size <= limit
+    and (every key in keys { @is_overdue(key, now, policy) })
+    and (keys.size == limit or every key: Relationship {
+      if @is_overdue(key, now, policy) and @records.row(key)?.stage == stage { keys.has(key) }
+    })
+}
+
+spec fn State.is_overdue(self, key: Relationship, now: Moment, policy: Policy) -> Bool {
+  @records.row(key) is some(record) and record.is_overdue(now, policy)
 }
 
 // Removes up to `limit` of the records that have this recipient or sender, and returns how many.
