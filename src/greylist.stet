@@ -102,7 +102,7 @@ pub spec fn Verdict.record_after(self, before: Record?, at: Moment) -> Record? {
   if @new_record(at) is some(record) { record } else { before }
 }
 
-spec fn is_proper_retry(record: Record?, at: Moment, policy: Policy) -> Bool {
+pub spec fn is_proper_retry(record: Record?, at: Moment, policy: Policy) -> Bool {
   record is some(found)
     and found.stage is :waiting
     and policy.delay <= at - found.since < policy.retry_window

@@ -1,4 +1,6 @@
 // The saved state, which has one record for each relationship.
+part proofs/state
+
 import server/saved_state
 import server/store
 import ./greylist { Record, Stage, Verdict }
