@@ -56,3 +56,55 @@ pub fn duplicate_never_earns_trust(
       and if is_trusted and policy.trust_after <= 20 { was_trusted }
   )
 }
+
+// A retry after the delay and within the window is accepted, whatever early retries, duplicates,
+// sweeps and other people's mail and erasures come in between. The early returns are the histories
+// that this leaves out.
+pub fn proper_retry_is_accepted(
+  edit state: State,
+  relationship: Relationship,
+  at: Moment,
+  answered_at: Moment,
+  changes: [Change],
+  retry_at: Moment,
+  retry_arrives_at: Moment,
+  policy: Policy,
+) -> Bool {
+  // Moments stop at 18,000 years from 1970.
+  require (at - Moment.epoch()).abs() <= 24h * 365 * 5_000, policy.retry_window <= 24h * 365 * 5_000
+  require policy.delay <= retry_at - at < policy.retry_window
+  require policy.is_fresh(retry_at, retry_arrives_at)
+  claim result
+
+  verdict = state.attempt(relationship, at, answered_at, policy)
+  if verdict is not some(:first_attempt(_)) { return true }
+  var clock = answered_at
+  for change in changes {
+    invariant clock >= answered_at
+    invariant state.records.row(relationship) is some(record) and match record.stage {
+      :waiting => record.since == at
+      :passed => policy.delay <= record.since - at < policy.retry_window
+        and record.since - clock <= policy.tolerance
+    }
+
+    if change is :attempt(_, _, now) | :sweep(now, _) {
+      if not (clock <= now <= retry_arrives_at) { return true }
+      clock = now
+    }
+
+    if change.may_end_wait(relationship, at + policy.retry_window) { return true }
+    state.apply(change, policy)
+  }
+
+  state.attempt(relationship, retry_at, retry_arrives_at, policy) is some(:proper_retry | :known)
+}
+
+// An attempt after the window begins a new wait, even if it overtakes one that was made in time.
+fn Change.may_end_wait(self, relationship: Relationship, window_end: Moment) -> Bool {
+  match self {
+    :attempt(other, at, _) => other == relationship and at >= window_end
+    :sweep(_, _) => false
+    :erasure(person, _) =>
+      person.as_sender == relationship.sender or person.as_recipient == relationship.recipient
+  }
+}
