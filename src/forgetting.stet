@@ -37,17 +37,37 @@ pub fn erase(person: Person) {
   claim if succeeds { saved_state.Database.erase_removed_data returned _ }
   claim before saved_state.Database.erase_removed_data(_) { remove_all returned _ }
 
+  // It removes this person's records and no others, and goes on until a batch that isn't full has
+  // been saved. `State.remove_person` says that such a batch leaves none.
+  claim before State.remove_person(_, whose, _) { whose == person }
+  claim before saved_state.Database.erase_removed_data(_) {
+    any saved_state.Database<State>.change<Int>(_) returned removed {
+      removed < batch_size
+        and State.remove_person(person: person, limit: batch_size) returned removed
+    }
+  }
+
   remove_all((state, _) => state.remove_person(person, batch_size))
   database.erase_removed_data()
+}
+
+fn sweep(policy: Policy) {
+  // It goes by this policy, and on until a batch that isn't full has been saved.
+  claim before State.remove_expired(_, _, applied, _) { applied == policy }
+  claim if succeeds {
+    any saved_state.Database<State>.change<Int>(_) returned removed {
+      removed < batch_size and State.remove_expired(limit: batch_size) returned removed
+    }
+  }
+
+  remove_all((state, now) => state.remove_expired(now, policy, batch_size))
 }
 
 // Removes the expired records, at once and then at every interval, until it's canceled.
 pub fn sweep_regularly(policy: Policy) {
   loop {
     // A sweep that's stopped for lack of memory mustn't end the server.
-    tasks.isolated(
-      () => remove_all((state, now) => state.remove_expired(now, policy, batch_size))
-    ) catch e {
+    tasks.isolated(() => sweep(policy)) catch e {
       Log.line("can't remove the expired records: {e}")
     }
 

@@ -352,6 +352,26 @@ test "an erasure also clears the files of records that had expired" {
   })
 }
 
+test "one erasure, or one sweep, removes more records than fit in a batch" {
+  with_server(() => {
+    for i in 0..60 {
+      expect ask(from: "sender{i}@far.test") == "DEFER 300"
+      expect ask(from: "ann@example.ch", to: "user{i}@example.ch") == "DEFER 300"
+    }
+
+    if each(false, true) {
+      expect erase("ann@example.ch") == "ERASED"
+    } else {
+      send_sigterm()
+      move_clock(day * 3)
+      start([])
+      wait(1s)
+    }
+
+    expect record_count() == 0
+  })
+}
+
 test "an old request can't erase newer records" {
   with_server(() => {
     erasure = request("ERASE\tann@example.ch")
