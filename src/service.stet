@@ -5,11 +5,12 @@ import server/rules
 import server/saved_state
 import ./addresses
 import ./forgetting
+import ./greylist { Verdict }
 import ./networks { Networks }
 import ./policy { Policy }
 import ./protocol { Attempt, Reply, Request }
-import ./pseudonyms { Pseudonymizer }
-import ./state { Person, Relationship, database }
+import ./pseudonyms { Pseudonym, Pseudonymizer }
+import ./state { Person, Relationship, State, database }
 
 // How long a verdict may wait for its turn to be saved. A sync that has begun isn't cut short.
 const verdict_time_limit = 5s
@@ -37,7 +38,40 @@ pub fn Service.respond(self, datagram: [u8]) -> Text? {
   reply.to_datagram(envelope.signature)
 }
 
+// A verdict and an erasure both have to name an address by these, so that one finds what the other
+// saved.
+spec fn is_sender_hash(pseudonym: Pseudonym, address: Str) -> Bool {
+  Pseudonymizer.of_address(address: addresses.sender(address)) returned pseudonym
+}
+
+spec fn is_recipient_hash(pseudonym: Pseudonym, address: Str) -> Bool {
+  Pseudonymizer.of_address(address: addresses.mailbox(address)) returned pseudonym
+}
+
 fn Service.check_attempt(self, attempt: Attempt, at: Moment) -> Reply {
+  // The record is this attempt's, and it's judged at the request's time, by the server's policy.
+  claim before State.attempt(_, relationship, judged_at, _, policy) {
+    is_sender_hash(relationship.sender, attempt.sender)
+      and is_recipient_hash(relationship.recipient, attempt.recipient)
+      and Pseudonymizer.of_network(
+        name: @networks.name_of(attempt.client)
+      ) returned relationship.network
+      and judged_at == at
+      and policy == @policy
+  }
+
+  // The verdict that's given is one that was saved, and only a failure to save lets mail through
+  // without one.
+  claim if succeeds {
+    match result {
+      :verdict(verdict) => saved_state.Database<State>.change<Verdict?> returned some(verdict)
+        and State.attempt returned some(verdict)
+      :stale => State.attempt returned none
+      :accepted_unsaved => saved_state.Database.change failed _
+      :erased | :not_erased | :malformed => false
+    }
+  }
+
   relationship = Relationship {
     network: @pseudonyms.of_network(@networks.name_of(attempt.client)),
     sender: @pseudonyms.of_address(addresses.sender(attempt.sender)),
@@ -61,6 +95,16 @@ fn Service.check_attempt(self, attempt: Attempt, at: Moment) -> Reply {
 
 fn Service.erase(self, address: Str, at: Moment) -> Reply {
   claim if succeeds and result is :erased { forgetting.erase returned _ }
+
+  // It looks for just what a verdict would have saved for this address, on each side.
+  claim before forgetting.erase(person) {
+    is_sender_hash(person.as_sender, address) and is_recipient_hash(person.as_recipient, address)
+  }
+
+  // An old request erases nothing.
+  claim before forgetting.erase(_) {
+    any Clock.now() returned now { @policy.is_fresh(at, now) }
+  }
 
   if not @policy.is_fresh(at, Clock.now()) { return :stale }
   person = Person {
