@@ -14,8 +14,30 @@ import ./networks { Networks, Pools }
 import ./policy { Policy, RetryCount }
 import ./pseudonyms { Pseudonymizer }
 import ./service { Service }
-import ./state { database }
+import ./state { State, database }
 import ./udp
+
+// Requests are checked with REQUEST_KEY, and judged by the policy in the flags.
+claim before Service.respond(service, _) {
+  any Keys.get(name) returned some(key) {
+    name == "REQUEST_KEY" and identical(key, service.request_key)
+  }
+}
+
+claim before Service.respond(service, _) {
+  any cli.read<Options>(_) returned options { service.policy == options.policy() }
+}
+
+claim before State.remove_expired(_, _, policy, _) {
+  any cli.read<Options>(_) returned options { policy == options.policy() }
+}
+
+// A verdict or an erasure can only be reached through the signature check.
+claim never uses State.attempt except [Service.check_attempt]
+claim never uses State.remove_person except [forgetting.erase]
+claim never uses forgetting.erase except [Service.erase]
+claim never uses Service.check_attempt except [Service.respond]
+claim never uses Service.erase except [Service.respond]
 
 const min_key_size = 32
 

@@ -15,7 +15,8 @@ with scenarios
 const places: List<Text> = ["--listen", "127.0.0.1:8090", "--data", "data", "--pools", "pools.json"]
 
 const request_key = "a key that the mail servers share"
-const secrets: List<Text> = ["REQUEST_KEY={request_key}", "PSEUDONYM_KEY={"p".repeat(32)}"]
+const pseudonym_key: Text = "p".repeat(32)
+const secrets: List<Text> = ["REQUEST_KEY={request_key}", "PSEUDONYM_KEY={pseudonym_key}"]
 
 const pools = `{"bigmail": ["203.0.113.0/24", "198.18.0.0/15", "2001:db8:b16::/48"]}`
 
@@ -221,7 +222,11 @@ test "a datagram that isn't properly signed gets no reply, and leaves no record"
       body,
       "\t{body}",
       sign(body, key: "another key, which is long enough"),
+      sign(body, key: pseudonym_key),
       sign(body)[2..],
+      "{sign(body)[..32]}\t{body}",
+      "{sign(body).trim_end()}.evil.test",
+      sign(body).replace(body.cut('\t').0, "{checkpoint().at / 1000 + 1}"),
       sign(body).replace("192.0.2.1", "192.0.2.2"),
     ]
     for forgery in forgeries { expect send(forgery) == "no reply" }
@@ -232,6 +237,25 @@ test "a datagram that isn't properly signed gets no reply, and leaves no record"
 }
 
 fn record_count() -> Size { stored_rows("records").size }
+
+test "an erasure that isn't properly signed gets no reply, and removes nothing" {
+  with_server(() => {
+    expect ask() == "DEFER 300"
+    genuine = request("ERASE\turs@example.ch")
+    body = "{checkpoint().at / 1000}\tERASE\tann@example.ch"
+    expect send(each(genuine.replace("urs@", "ann@"), sign(body, key: pseudonym_key))) == "no reply"
+    expect record_count() == 1
+  })
+}
+
+fn attempt_of_size(size: Int) -> Text { attempt(from: "x".repeat(size - attempt(from: "").size)) }
+
+test "a datagram of over 8,192 bytes gets no reply, even if it begins with a request" {
+  with_server(() => {
+    expect send(each(attempt_of_size(8_193), attempt_of_size(8_192) + "x")) == "no reply"
+    expect send(attempt_of_size(8_192)) == "DEFER 300"
+  })
+}
 
 test "records expire on schedule, though no request comes" {
   with_server(() => {

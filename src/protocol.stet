@@ -19,8 +19,20 @@ pub data Request { at: Moment, command: Command }
 
 pub type Reply = verdict(Verdict) | accepted_unsaved | erased | not_erased | malformed | stale
 
+// Whether this envelope is the whole of the datagram, and its signature has been found to be the
+// HMAC of its body under this key.
+pub spec fn Envelope.is_verified(self, datagram: [u8], key: keys.Key) -> Bool {
+  line = @signature.bytes + ['\t'] + @body
+  (datagram == line or datagram == line + ['\n'])
+    and any keys.verify(used_key, message, given) returned some(_) {
+      identical(used_key, key) and message == @body and codec.from_hex(@signature) == given
+    }
+}
+
 // Returns none unless the first field is the HMAC of the others.
 pub fn open_envelope(datagram: [u8], key: keys.Key) -> Envelope? {
+  claim if succeeds and result is some(envelope) { envelope.is_verified(datagram, key) }
+
   line = datagram.strip_suffix("\n") else datagram
   (signature, some(body)) = line.cut('\t') else return none
   _ = try keys.verify(key, body, try codec.from_hex(signature))

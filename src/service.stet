@@ -22,11 +22,32 @@ pub data Service {
   pseudonyms: Pseudonymizer,
 }
 
+spec fn Service.was_signed(self, datagram: [u8], request: Request) -> Bool {
+  any protocol.open_envelope(_) returned some(envelope) {
+    envelope.is_verified(datagram, @request_key) and envelope.request() == request
+  }
+}
+
 // Returns the reply to a datagram, or none if it isn't signed. Its sender's address may be forged,
 // so a reply could be used to flood someone else.
 pub fn Service.respond(self, datagram: [u8]) -> Text? {
   claim before saved_state.Database.change(_, _, _) { keys.verify returned some(_) }
   claim if succeeds and result is not none { keys.verify returned some(_) }
+
+  // What's carried out is just what was signed with the provider's key, including its time.
+  claim before Service.check_attempt(_, attempt, at) {
+    @was_signed(datagram, Request { at, command: :check(attempt) })
+  }
+
+  claim before Service.erase(_, address, at) {
+    @was_signed(datagram, Request { at, command: :erase(address) })
+  }
+
+  claim if succeeds and result is not none {
+    any protocol.open_envelope(_) returned some(envelope) {
+      envelope.is_verified(datagram, @request_key)
+    }
+  }
 
   envelope = try protocol.open_envelope(datagram, @request_key)
   reply: Reply = match envelope.request() {

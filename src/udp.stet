@@ -17,6 +17,14 @@ fn next_datagram(socket: net.Socket) -> tasks.Next<Datagram> {
 
 // A client whose reply is lost sends its request again.
 fn answer(socket: net.Socket, service: Service, datagram: Datagram) {
+  // Nothing is sent but the reply to this datagram, to where it came from.
+  claim before Udp.reply(_, peer, bytes) {
+    identical(peer, datagram.sender)
+      and any Service.respond(_, received) returned some(reply) {
+        received == datagram.bytes and bytes == reply.bytes
+      }
+  }
+
   response = service.respond(datagram.bytes) catch e { return Log.line("can't use a key: {e}") }
 
   if response is some(reply) {
