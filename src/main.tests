@@ -187,6 +187,26 @@ test "a duplicate that arrives after the delay doesn't pass for a retry" {
   })
 }
 
+test "copies earn no trust, even after a power failure or an erasure" {
+  with_server("--trust-after 1", () => {
+    first = attempt()
+    expect send(first) == "DEFER 300"
+    move_clock(5m)
+    expect send(first) == "ERROR stale"
+    retry = attempt()
+    expect send(retry) == "ACCEPT retried"
+    expect erase("ann@example.ch") == "ERASED"
+    power_loss()
+    start(places + ["--trust-after", "1"])
+
+    expect send(first) == "ERROR stale"
+    for _ in 0..2 { expect send(retry) == "DEFER 300" }
+    move_clock(5m)
+    expect send(retry) == "ERROR stale"
+    expect ask(from: "new@far.test") == "DEFER 300"
+  })
+}
+
 test "of the copies of a retry that arrive together, only one counts" {
   with_server(() => {
     expect ask() == "DEFER 300"
@@ -495,6 +515,23 @@ test "no address is ever written to the disk or the log" {
     expect ask() == "ACCEPT retried"
     expect count_writes_containing("records") > 0
     for text in ["192.0.2", "far.test", "example.ch"] {
+      expect count_writes_containing(text) == 0 and since.places_reached(text).is_empty()
+    }
+  })
+}
+
+test "no address or key is written when a request is refused or fails" {
+  with_server(() => {
+    since = checkpoint()
+    expect ask() == "DEFER 300"
+    expect send(attempt(skew: 1h)) == "ERROR stale"
+    expect ask(from: "bo@far.test\textra") == "ERROR malformed"
+    expect send(attempt()[2..]) == "no reply"
+    set_disk_fault(:error)
+    expect ask(from: "cy@far.test") == "ACCEPT unsaved"
+    expect erase("ann@example.ch") == "ERROR unsaved"
+    expect since.was_logged("can't save a verdict") and since.was_logged("can't finish an erasure")
+    for text in ["192.0.2", "far.test", "example.ch", request_key, pseudonym_key[..]] {
       expect count_writes_containing(text) == 0 and since.places_reached(text).is_empty()
     }
   })
