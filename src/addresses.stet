@@ -25,7 +25,7 @@ pub fn sender(text: Str) -> Text {
   Address { ..address, local: address.local_without_ids() }.text()
 }
 
-// The rule in NOTES.md, written out so that a change to the constants above can't change it too.
+// The rule in NOTES.md, written out so that it doesn't share the code's words or its size of an id.
 spec fn Address.may_have_ids(self) -> Bool {
   (@domain.cut('.').0 is "bounce" | "bounces" | "return")
     or any word in @local.split_in(word_separators).list() {

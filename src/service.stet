@@ -117,6 +117,11 @@ fn Service.check_attempt(self, attempt: Attempt, at: Moment) -> Reply {
 fn Service.erase(self, address: Str, at: Moment) -> Reply {
   claim if succeeds and result is :erased { forgetting.erase returned _ }
 
+  // It's only refused if it's old, or couldn't be finished.
+  claim if succeeds and result is not :erased {
+    forgetting.erase failed _ or any Clock.now() returned now { not @policy.is_fresh(at, now) }
+  }
+
   // It looks for just what a verdict would have saved for this address, on each side.
   claim before forgetting.erase(person) {
     is_sender_hash(person.as_sender, address) and is_recipient_hash(person.as_recipient, address)

@@ -91,12 +91,11 @@ fn State.is_trusted(self, network: Pseudonym, at: Moment, policy: Policy) -> Boo
   claim if policy.trust_after <= 20 { result == (retries.size >= policy.trust_after) }
 
   if policy.trust_after > max_walked_retries {
-    return @records
-        .all_by(it => it.retries)
-        .after((short_id(network), at - policy.retention))
-        .before((short_id(network), at + policy.retention))
-        .count()
-      >= policy.trust_after
+    remembered = @records
+      .all_by(it => it.retries)
+      .after((short_id(network), at - policy.retention))
+      .before((short_id(network), at + policy.retention))
+    return remembered.count() >= policy.trust_after
   }
 
   found = @find_retries(network, at, policy)
@@ -182,6 +181,7 @@ pub fn State.remove_expired(edit self, now: Moment, policy: Policy, limit: Size)
   }
 
   claim result >= limit or every key: Relationship { not @is_overdue(key, now, policy) }
+  claim if result > 0 { @has_lost_a_record(old self) }
 
   removed = @remove(@find_overdue_waits(now, policy, limit))
   removed + @remove(@find_overdue_retries(now, policy, limit - removed))
@@ -238,13 +238,26 @@ pub fn State.remove_person(edit self, person: Person, limit: Size) -> Int {
     }
   }
 
+  claim if result > 0 { @has_lost_a_record(old self) }
+
   received = @records.all_with_key(it => it.recipients, person.as_recipient)
   removed = @remove(received.limit(limit).keys())
   sent = @records.all_with_key(it => it.senders, person.as_sender)
   removed + @remove(sent.limit(limit - removed).keys())
 }
 
+// A batch that counts a record has removed one, so repeating it can't go on forever with no effect.
+spec fn State.has_lost_a_record(self, before: State) -> Bool {
+  any key: Relationship {
+    before.records.row(key) is not none and @records.row(key) is none
+  }
+}
+
 fn State.remove(edit self, relationships: [Relationship]) -> Size {
+  claim if relationships.first() is some(key) and (old @records).row(key) is not none {
+    @has_lost_a_record(old self)
+  }
+
   claim result == relationships.size
   claim every key: Relationship {
     @records.row(key) == if relationships.has(key) { none } else { (old @records).row(key) }
