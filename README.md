@@ -62,17 +62,40 @@ The reply is the request's signature, a tab, one of these and a newline:
 A mail server that gets an error or no reply should accept the mail.
 
 ## What's proved
-These take the store's tables on trust. The first four are about a request that isn't stale, once its record has been found.
+The proofs take the libraries on trust: the store's tables, indexes and saving, and the HMAC. They're about calls that don't panic, and times within 5,000 years of 1970.
+
+**Verdicts,** for a request that isn't stale:
 - An early retry leaves the waiting period as it is, and further mail doesn't renew a known sender's record.
 - A retry after the delay and within the window is accepted, and so is a sender who waits just as long as it was told to.
-- Unless its network is trusted, nobody is accepted without such a retry within the retention period. The exception is `ACCEPT unsaved`.
-- Once a verdict is saved, no copy of its request counts as a successful retry, whatever requests, expiries and erasures come in between. That assumes that the policy stays the same and the clock isn't set back.
-- An erasure's batch touches only the records that have that address's hash, and one that isn't full leaves none of them. `ERASED` comes only after the removal and then a rewrite of the files have succeeded.
-- No datagram gets a reply or changes the state unless a signature check has passed.
+- Early retries, duplicates, sweeps and other people's mail and erasures can't spoil that retry. That assumes that the policy stays the same, the clock isn't set back, and no attempt from after the window overtakes it.
+- Unless its network is trusted, nobody is accepted without such a retry within the retention period. The exception is `ACCEPT unsaved`, which is only given when saving has failed.
+- A request is judged at its own time, by the policy in the flags.
+
+**Trust:**
+- A network is trusted exactly when `--trust-after` of its sender and recipient pairs have a successful retry within the retention period. That's proved for a `--trust-after` of up to 20.
+- Once a verdict is saved, no copy of its request adds to any network's successful retries, whatever requests, sweeps and erasures come in between. That assumes that the policy stays the same and the clock isn't set back.
+
+**Expiry:**
+- A sweep removes only the records that are further from the clock than their lifetime and the tolerance. No request that's fresh at that time would get another verdict without them.
+- A sweep that succeeds has gone on until a batch left none of those.
+
+**Erasure:**
+- It looks for the hashes of the same spellings that a `CHECK` saves for that address, as a recipient and as a sender, and it removes no other records.
+- `ERASED` comes only after a saved batch has left none of them, and a rewrite of the files has then succeeded. A `CHECK` that overlaps the erasure may make a new one.
+- A stale erasure removes nothing, and a fresh one is only refused if it can't be finished.
+
+**Signatures:**
+- A datagram gets a reply, a verdict or an erasure only if its first field is the HMAC, under REQUEST_KEY, of all that follows the first tab, apart from a final newline. What's carried out is what was read from those bytes.
+
+**Addresses:**
+- A sender with no bounce word and no word of 16 hex digits has the same spelling as its mailbox, so it isn't merged with others. Every sender keeps its mailbox's domain.
 
 ## What's only tested
-- Counting a network's trust from its successful retries, and removing expired records on schedule. Both are compared with a plain model.
-- Matching a request to its record: reading it, finding its pool, and normalizing and hashing its addresses.
-- That an erasure goes on until a batch isn't full.
-- That no address reaches the disk or the log, and that an erased or expired record's hash leaves the files.
-- Crashes, power failures, a full disk, full memory and requests that overlap.
+- Reading a request's fields, accepting every right signature, and wording the reply.
+- Finding a client's pool, and giving each address one spelling: which spellings are one mailbox, and which bounce addresses are one sender. The proofs take those answers as they come, and take it that each name has one hash of its own.
+- Trust with a `--trust-after` of over 20. That's counted in a faster way, which tells networks apart by 64 bits of their hashes.
+- That a sweep runs every minute, and that verdicts and sweeps are given the machine's time.
+- That no address or key reaches the disk or the log, that the files are private, and that an erased or expired record's hash leaves them.
+- Restarts, crashes, power failures, a full disk, full memory and requests that overlap.
+
+The state is also compared with a plain model, on generated and long runs.
