@@ -376,6 +376,15 @@ test "an erasure finds what any address left, as a recipient or as a sender" {
   })
 }
 
+test "an erasure finds a recipient's records, however the mail spelled the address" {
+  (in_mail, in_erasure) = ("+41790000001+shop@example.ch", "+41790000001@example.ch")
+  with_server(() => {
+    expect ask(to: in_mail) == "DEFER 300"
+    expect erase(in_erasure) == "ERASED"
+    expect record_count() == 0
+  })
+}
+
 test "an erasure spares a recipient whose address would be the same sender" {
   with_server(() => {
     expect ask(to: "ann-return@example.ch") == "DEFER 300"
