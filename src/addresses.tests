@@ -111,3 +111,24 @@ test "any text has a spelling, which BATV doesn't change" (pieces: List<Piece>) 
   expect mailbox(text).has('@') and sender(text).has('@')
   expect sender("prvs=0123abcdef=a{text}@x.test") == sender("a{text}@x.test")
 }
+
+// A character that a mailbox's name may have without quotes.
+type NameChar = plus | mark(u8) | digit(u8) | letter(u8)
+
+fn NameChar.text(self) -> Text {
+  match self {
+    :plus => "+"
+    :mark(choice) => [".", "-", "_", "=", "/"][choice % 5]
+    :digit(choice) => "{choice % 10}"
+    :letter(choice) => ["a", "z", "ë", "ß"][choice % 4]
+  }
+}
+
+fn name_of(chars: [NameChar]) -> Text { chars.map(char => char.text()).join("") }
+
+test "no tag makes any mailbox another" (first: NameChar, rest: List<NameChar>, tag: List<Piece>) {
+  name = first.text() + name_of(rest)
+  tagged = "{name}+{tag.map(piece => piece.text()).join("")}@example.ch"
+  expect mailbox(tagged) == mailbox("{name}@example.ch")
+  expect sender(tagged) == sender("{name}@example.ch")
+}
