@@ -52,7 +52,8 @@ fn unquoted(local: Str) -> Text {
 
 // A plus sign at the start is part of a phone number, and not a tag.
 fn without_tag(local: Str) -> Str {
-  if local.starts_with("+") { local } else { local.cut('+').0 }
+  name_start = if local.starts_with("+") { 1 } else { 0 }
+  local[..name_start + local[name_start..].find_or_end('+')]
 }
 
 // Writes zürich.ch as xn--zrich-kva.ch, since mail may arrive under either.
