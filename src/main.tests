@@ -377,7 +377,11 @@ test "an erasure finds what any address left, as a recipient or as a sender" {
 }
 
 test "an erasure finds a recipient's records, however the mail spelled the address" {
-  (in_mail, in_erasure) = ("+41790000001+shop@example.ch", "+41790000001@example.ch")
+  (in_mail, in_erasure) = each(
+    ("+41790000001+shop@example.ch", "+41790000001@example.ch"),
+    (`prvs=0123abcdef="ann"@example.ch`, "ann@example.ch"),
+    (`"a\\b"@example.ch`, `a\b@example.ch`),
+  )
   with_server(() => {
     expect ask(to: in_mail) == "DEFER 300"
     expect erase(in_erasure) == "ERASED"
