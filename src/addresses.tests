@@ -93,7 +93,7 @@ test "two mailboxes that look like bounce addresses are still two mailboxes" {
   expect mailbox("return-1@example.ch") != mailbox("return-2@example.ch")
 }
 
-type Piece = prefix(u8) | equals | at | plus | quote | other(Text)
+type Piece = prefix(u8) | equals | at | plus | quote | backslash | other(Text)
 
 fn Piece.text(self) -> Text {
   match self {
@@ -102,6 +102,7 @@ fn Piece.text(self) -> Text {
     :at => "@"
     :plus => "+"
     :quote => `"`
+    :backslash => `\`
     :other(text) => text
   }
 }
@@ -131,4 +132,31 @@ test "no tag makes any mailbox another" (first: NameChar, rest: List<NameChar>, 
   tagged = "{name}+{tag.map(piece => piece.text()).join("")}@example.ch"
   expect mailbox(tagged) == mailbox("{name}@example.ch")
   expect sender(tagged) == sender("{name}@example.ch")
+}
+
+type Wrapping = quotes | batv | srs
+
+fn Wrapping.around(self, address: Address) -> Address {
+  match self {
+    :quotes => {
+      escaped = address.local.replace(`\`, `\\`).replace(`"`, `\"`)
+      Address { ..address, local: "\"{escaped}\"" }
+    }
+    :batv => Address { ..address, local: "prvs=0123abcdef={address.local}" }
+    :srs => Address { local: "SRS0=abcd=XY={address.domain}={address.local}", domain: "relay.test" }
+  }
+}
+
+// Each pair of quotes doubles the backslashes inside it.
+type Wrappings = List<Wrapping> where it.size <= 6
+
+test "no wrappings, in any order, make any mailbox another" (
+  name: List<Piece>,
+  wrappings: Wrappings,
+) {
+  plain = Address { local: name.map(piece => piece.text()).join(""), domain: "example.ch" }
+  var wrapped = plain
+  for wrapping in wrappings { wrapped = wrapping.around(wrapped) }
+  expect mailbox(wrapped.text()) == mailbox(plain.text())
+  expect sender(wrapped.text()) == sender(plain.text())
 }
