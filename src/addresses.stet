@@ -39,15 +39,10 @@ fn Address.text(self) -> Text { "{@local}@{@domain}" }
 fn mailbox_of(text: Str) -> Address {
   lowered = unicode.nfc(unicode.lower(text))
   (local, domain) = lowered.cut_last('@')
-  var address = Address { local: unquoted(local), domain: domain else "" }
-  while (address.inside_batv() else address.inside_srs()) is some(inner) { address = inner }
+  var address = Address { local, domain: domain else "" }
+  while address.unwrapped() is some(inner) { address = inner }
 
   Address { local: without_tag(address.local), domain: ascii_domain(address.domain) }
-}
-
-fn unquoted(local: Str) -> Text {
-  inside = local.strip_prefix(`"`)?.strip_suffix(`"`) else return local
-  inside.replace(`\`, "")
 }
 
 // A plus sign at the start is part of a phone number, and not a tag.
@@ -62,6 +57,16 @@ fn ascii_domain(domain: Str) -> Text {
   if name.is_ascii() { return name }
   address = smtp.Address.parse_international("x@{name}") else return name
   address.with_ascii_domain().as_str().trim_prefix("x@")
+}
+
+// Takes off the outermost wrapping, or returns none if there isn't one.
+fn Address.unwrapped(self) -> Address? { @inside_quotes() else @inside_batv() else @inside_srs() }
+
+// A backslash escapes the next character, which may be another backslash.
+fn Address.inside_quotes(self) -> Address? {
+  escaped = try @local.strip_prefix(`"`)?.strip_suffix(`"`)
+  local = escaped.split_text(`\\`).map(part => part.replace(`\`, "")).join(`\`)
+  Address { local, domain: @domain }
 }
 
 // Bounce Address Tag Validation signs an address, as in prvs=TAG=ann@example.ch.
