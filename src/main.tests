@@ -381,6 +381,7 @@ test "an erasure finds a recipient's records, however the mail spelled the addre
     ("+41790000001+shop@example.ch", "+41790000001@example.ch"),
     (`prvs=0123abcdef="ann"@example.ch`, "ann@example.ch"),
     (`"a\\b"@example.ch`, `a\b@example.ch`),
+    ("ΝΙΚΟΣ.ΠΑΠΑΣ@example.ch", "νικος.παπας@example.ch"),
   )
   with_server(() => {
     expect ask(to: in_mail) == "DEFER 300"
