@@ -160,3 +160,15 @@ test "no wrappings, in any order, make any mailbox another" (
   expect mailbox(wrapped.text()) == mailbox(plain.text())
   expect sender(wrapped.text()) == sender(plain.text())
 }
+
+test "no letter's case or encoding makes any mailbox another, wherever the letter is" {
+  (before, after) = (each("", "a"), each("", "a", ".a", "+tag"))
+  for pair in unicode.case_pairs().chunks(2) {
+    [one, other] = pair.map(code => Char.of(u32(code)) else panic("it's a character")) else {
+      panic("they come in pairs")
+    }
+
+    expect mailbox("{before}{one}{after}@example.ch")
+      == mailbox(unicode.nfd("{before}{other}{after}@example.ch"))
+  }
+}
