@@ -42,13 +42,30 @@ fn mailbox_of(text: Str) -> Address {
   var address = Address { local, domain: domain else "" }
   while address.unwrapped() is some(inner) { address = inner }
 
-  Address { local: without_tag(address.local), domain: ascii_domain(address.domain) }
+  Address { local: case_folded(without_tag(address.local)), domain: ascii_domain(address.domain) }
 }
 
 // A plus sign at the start is part of a phone number, and not a tag.
 fn without_tag(local: Str) -> Str {
   name_start = if local.starts_with("+") { 1 } else { 0 }
   local[..name_start + local[name_start..].find_or_end('+')]
+}
+
+// Lowercasing isn't enough for a letter that has two small forms, such as σ and ς. Saved hashes
+// have ς at the end of a word, as Greek is written, so that's put back.
+fn case_folded(local: Str) -> Text {
+  chars = unicode.nfc(unicode.fold_simple(unicode.nfd(local))).char_list()
+  var folded = ""
+  for i, char in chars {
+    is_final_sigma = char == 'σ' and has_letter_at(chars, i - 1) and not has_letter_at(chars, i + 1)
+    folded.push_char(if is_final_sigma { 'ς' } else { char })
+  }
+
+  folded
+}
+
+fn has_letter_at(chars: [Char], index: Int) -> Bool {
+  chars.get(index) is some(char) and unicode.is_letter(char)
 }
 
 // Writes zürich.ch as xn--zrich-kva.ch, since mail may arrive under either.

@@ -21,6 +21,12 @@ test "accents don't depend on how they're encoded" {
     == "zoë@xn--zrich-kva.ch"
 }
 
+// Records are saved under these spellings, so an erasure would miss them if they changed.
+test "a name that's written in small letters is its own spelling" {
+  address = "{each("νικος.παπας", "σ.οδυσσεας", "straße", "ışık", "иван", "山田")}@example.ch"
+  expect mailbox(address) == address
+}
+
 test "a bounce address that changes with each message is one sender" {
   expect sender("news-return-41-ann=example.ch@list.test")
     == sender("news-return-5200-ann=example.ch@list.test")
