@@ -639,7 +639,12 @@ test "a policy that nobody could meet is refused" {
 }
 
 test "a mistake in the pools is refused" {
-  mistake = each(`{"a": ["10.1.2.3/8"]}`, `{"a": ["10.0.0.0/8"], "b": ["10.0.0.0/8"]}`, "[")
+  mistake = each(
+    `{"a": ["10.1.2.3/8"]}`,
+    `{"a": ["10.0.0.0/8"], "b": ["10.0.0.0/8"]}`,
+    `{"a": ["10.0.0.0/8"], "b": ["::ffff:10.0.0.0/104"]}`,
+    "[",
+  )
   with_no_server(mistake, () => {
     since = checkpoint()
     expect exit_code_with() == 2 and since.was_logged("pools")
