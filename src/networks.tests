@@ -24,3 +24,37 @@ test "the narrowest range decides the pool, in whatever order they're listed" {
 test "a range can't be in two pools" {
   expect networks_of(`{"a": ["10.0.0.0/8"], "b": ["10.0.0.0/8"]}`) fails InTwoPools { .. }
 }
+
+type PrefixLength = Int where 22 <= it <= 24
+data Listing { is_in_a: Bool, prefix_length: PrefixLength, is_mapped: Bool }
+
+fn Listing.pool(self) -> Text {
+  if @is_in_a { "a" } else { "b" }
+}
+
+// Every one of these ranges has 10.0.0.1 in it.
+fn Listing.range(self) -> addr.Net {
+  text = if @is_mapped {
+    "::ffff:10.0.0.0/{96 + @prefix_length}"
+  } else {
+    "10.0.0.0/{@prefix_length}"
+  }
+
+  addr.parse_net(text) else panic("a test's range is valid")
+}
+
+test "pools are refused if they disagree, and otherwise obeyed" (listings: List<Listing>) {
+  var pools = Pools()
+  for listing in listings {
+    pools.get_or_insert(listing.pool(), []).push(listing.range())
+  }
+
+  if listings.any(
+    x => listings.any(y => x.prefix_length == y.prefix_length and x.pool() != y.pool())
+  ) {
+    expect Networks(pools) fails InTwoPools { .. }
+  } else if listings.max_by(it => it.prefix_length) is some(narrowest) {
+    expect Networks(pools).name_of_text(each("10.0.0.1", "::ffff:10.0.0.1"))
+      == "pool {narrowest.pool()}"
+  }
+}
