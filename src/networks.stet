@@ -5,6 +5,9 @@ import addr
 const ipv4_prefix_length = 24
 const ipv6_prefix_length = 64
 
+// The bits that come before an IPv4 address in its IPv6 form.
+const mapped_prefix_length = 96
+
 // Each pool's name, with its ranges.
 pub type Pools = Map<Text, List<addr.Net>>
 
@@ -16,11 +19,21 @@ pub fn Networks.new(pools: Pools) -> Networks fails InTwoPools {
   var pool_names = addr.Table<Text>.new()
   for name, ranges in pools {
     for range in ranges {
-      if pool_names.put(range, name) is some(other) and other != name { fail InTwoPools { range } }
+      if pool_names.put(unmapped(range), name) is some(other) and other != name {
+        fail InTwoPools { range }
+      }
     }
   }
 
   Networks { pool_names }
+}
+
+// Writes ::ffff:10.0.0.0/104 as 10.0.0.0/8, which has the same servers.
+fn unmapped(range: addr.Net) -> addr.Net {
+  first = range.first.unmapped()
+  if first == range.first { return range }
+  addr.Net.new(first, range.prefix_length - mapped_prefix_length)
+    else panic("a range that begins at a mapped address has all of that prefix")
 }
 
 // Where pools overlap, the narrowest range wins.
