@@ -1,84 +1,18 @@
 #!/usr/bin/env python3
 """Tries the built server with real sockets and files: a load, a kill, an erasure, the largest
-datagrams, file modes and full memory. The test runner sets PROGRAM and PORT. SENDERS sets the size
-of the load."""
-import collections
-import contextlib
+datagrams, file modes and full memory. SENDERS sets the size of the load."""
 import hmac
 import itertools
 import os
 import pathlib
 import shutil
-import socket
 import stat
-import subprocess
 import time
 
-PORT = int(os.environ["PORT"])
+from harness import DELAY, PSEUDONYM_KEY, expect, running_server, send_all, sign
+
 SENDERS = int(os.environ.get("SENDERS", 20_000))
-REQUEST_KEY = os.urandom(32).hex()
-# The store escapes some bytes. With this key, the pseudonyms that are looked for have none of them.
-PSEUDONYM_KEY = "p" * 32
-DELAY = 21
 MAX_DATAGRAM_SIZE = 8192
-MAX_IN_FLIGHT = 100
-MAX_RESENDS = 9
-
-client = socket.socket(socket.AF_INET, socket.SOCK_DGRAM)
-
-
-@contextlib.contextmanager
-def running_server(**variables):
-    """Starts the server, and kills it at the end of the block."""
-    server = subprocess.Popen(
-        [os.environ["PROGRAM"], "--listen", f"127.0.0.1:{PORT}", "--data", "data",
-         "--delay", f"{DELAY}s", "--tolerance", "10s"],
-        env={**os.environ, "REQUEST_KEY": REQUEST_KEY, "PSEUDONYM_KEY": PSEUDONYM_KEY,
-             "BACKUP_SENT": "none", **variables},
-        stdout=subprocess.PIPE, umask=0)  # So that only the server can make its files private.
-    try:
-        assert server.stdout.readline().startswith(b"listening"), "the server didn't start"
-        yield server
-    finally:
-        server.kill()
-        server.wait()
-
-
-def sign(command):
-    body = b"%d\t%s" % (time.time(), command)
-    return hmac.digest(REQUEST_KEY.encode(), body, "sha256").hex().encode() + b"\t" + body
-
-
-def send_all(commands, resend_after=1):
-    """Sends many requests at once, and again if there's no reply. Counts the replies' first words."""
-    client.settimeout(resend_after)
-    commands, in_flight, outcomes, resends = iter(commands), {}, collections.Counter(), 0
-    while True:
-        while len(in_flight) < MAX_IN_FLIGHT and (command := next(commands, None)):
-            datagram = sign(command)
-            in_flight[datagram[:64]] = datagram
-            client.sendto(datagram, ("127.0.0.1", PORT))
-        if not in_flight:
-            return outcomes
-        try:
-            signature, outcome, *detail = client.recv(256).split()
-        except socket.timeout:
-            resends += 1
-            assert resends <= MAX_RESENDS, "the server stopped answering"
-            for datagram in in_flight.values():
-                client.sendto(datagram, ("127.0.0.1", PORT))
-            continue
-        if in_flight.pop(signature, None):
-            resends = 0
-            words = [outcome] if outcome == b"DEFER" else [outcome, *detail]
-            outcomes[b" ".join(words).decode()] += 1
-
-
-def expect(what, commands, outcomes, resend_after=1):
-    began = time.time()
-    actual = send_all(commands, resend_after)
-    assert actual == outcomes, f"{what}: {actual}"
-    print(f"{what}: {time.time() - began:.2f} s")
 
 
 def load(count):
