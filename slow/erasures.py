@@ -1,0 +1,56 @@
+#!/usr/bin/env python3
+"""Checks that erasures don't hold verdicts up. That only shows with so many records that a rewrite
+of the files takes a while, so this needs a few minutes. To run it:
+
+    stet build && PROGRAM=$PWD/tmp/main PORT=10023 slow/erasures.py
+"""
+import contextlib
+import pathlib
+import sys
+import tempfile
+import time
+
+sys.path.append(str(pathlib.Path(__file__).resolve().parent.parent / "test"))
+from harness import PORT, client, expect, running_server, sign
+
+RECORDS = 1_000_000
+BURST = 200
+TRIES = 3
+
+
+def attempts():
+    for i in range(RECORDS):
+        yield b"CHECK\t192.0.2.1\tsender%d@far.test\tuser%d@example.ch" % (i, i)
+
+
+def different_people(turn):
+    return [sign(b"ERASE\tuser%d@example.ch" % (turn * BURST + i)) for i in range(BURST)]
+
+
+def share_of_wait(erasures):
+    """Sends the erasures and then an attempt. Returns how long the verdict took, as a share of how
+    long they all did, which doesn't depend on the machine's speed."""
+    attempt = sign(b"CHECK\t192.0.2.1\tnew@far.test\turs%d@example.ch" % time.time_ns())
+    datagrams = [*erasures, attempt]
+    client.settimeout(60)
+    began, times = time.monotonic(), {b"ERASED": [], b"DEFER": []}
+    for datagram in datagrams:
+        client.sendto(datagram, ("127.0.0.1", PORT))
+    awaited = {datagram[:64] for datagram in datagrams}
+    while len(times[b"ERASED"]) < len(erasures) or not times[b"DEFER"]:
+        signature, outcome, *_ = client.recv(256).split()
+        if signature in awaited:  # The load may still get replies to what it sent twice.
+            times[outcome].append(time.monotonic() - began)
+    return times[b"DEFER"][0] / times[b"ERASED"][-1]
+
+
+with tempfile.TemporaryDirectory() as folder, contextlib.chdir(folder), running_server():
+    expect("first attempts", attempts(), {"DEFER": RECORDS})
+    held_up = {}
+    for burst in [different_people]:
+        # The machine may pause once, so the middle one of several tries counts.
+        shares = sorted(round(share_of_wait(burst(turn)), 2) for turn in range(TRIES))
+        print(burst.__name__, shares)
+        if shares[TRIES // 2] > 0.5:
+            held_up[burst.__name__] = shares
+    assert not held_up, f"a verdict waited for this share of the erasures' time: {held_up}"
