@@ -19,12 +19,27 @@ TRIES = 3
 
 
 def attempts():
+    """Most recipients have one record, but the last few have 10,000 each."""
     for i in range(RECORDS):
-        yield b"CHECK\t192.0.2.1\tsender%d@far.test\tuser%d@example.ch" % (i, i)
+        is_busy = i >= RECORDS - TRIES * 10_000
+        recipient = b"busy%d" % (i % TRIES) if is_busy else b"user%d" % i
+        yield b"CHECK\t192.0.2.1\tsender%d@far.test\t%s@example.ch" % (i, recipient)
 
 
 def different_people(turn):
     return [sign(b"ERASE\tuser%d@example.ch" % (turn * BURST + i)) for i in range(BURST)]
+
+
+def different_senders(turn):
+    return [sign(b"ERASE\tsender%d@far.test" % (100_000 + turn * BURST + i)) for i in range(BURST)]
+
+
+def copies_of_one(turn):
+    return [sign(b"ERASE\tuser%d@example.ch" % (200_000 + turn))] * BURST
+
+
+def one_busy_person(turn):
+    return [sign(b"ERASE\tbusy%d@example.ch" % turn)]
 
 
 def share_of_wait(erasures):
@@ -47,7 +62,7 @@ def share_of_wait(erasures):
 with tempfile.TemporaryDirectory() as folder, contextlib.chdir(folder), running_server():
     expect("first attempts", attempts(), {"DEFER": RECORDS})
     held_up = {}
-    for burst in [different_people]:
+    for burst in [different_people, different_senders, copies_of_one, one_busy_person]:
         # The machine may pause once, so the middle one of several tries counts.
         shares = sorted(round(share_of_wait(burst(turn)), 2) for turn in range(TRIES))
         print(burst.__name__, shares)
