@@ -3,6 +3,7 @@ import tasks
 import server/rules
 import server/saved_state
 import ./policy { Policy }
+import ./rewrites
 import ./state { Person, State, database }
 
 const sweep_interval = 1m
@@ -34,13 +35,13 @@ fn remove_all(remove_batch: pure fn(edit State, Moment) -> Int uses nothing) {
 // Removes a person's records, and rewrites the files. It does that even if there are no records,
 // since the files may have some that have expired, or that an interrupted erasure removed.
 pub fn erase(person: Person) {
-  claim if succeeds { saved_state.Database.erase_removed_data returned _ }
-  claim before saved_state.Database.erase_removed_data(_) { remove_all returned _ }
+  claim if succeeds { rewrites.purge_files returned _ }
+  claim before rewrites.purge_files() { remove_all returned _ }
 
   // It removes this person's records and no others, and goes on until a batch that isn't full has
   // been saved. `State.remove_person` says that such a batch leaves none.
   claim before State.remove_person(_, whose, _) { whose == person }
-  claim before saved_state.Database.erase_removed_data(_) {
+  claim before rewrites.purge_files() {
     any saved_state.Database<State>.change<Int>(_) returned removed {
       removed < batch_size
         and State.remove_person(person: person, limit: batch_size) returned removed
@@ -48,7 +49,7 @@ pub fn erase(person: Person) {
   }
 
   remove_all((state, _) => state.remove_person(person, batch_size))
-  database.erase_removed_data()
+  rewrites.purge_files()
 }
 
 fn sweep(policy: Policy) {

@@ -2,6 +2,7 @@
 import cli
 import keys
 import net
+import semaphore
 import serving
 import settings
 import system
@@ -13,6 +14,7 @@ import ./forgetting
 import ./networks { Networks, Pools }
 import ./policy { Policy, RetryCount }
 import ./pseudonyms { Pseudonymizer }
+import ./rewrites { Ledger, Rewriter, Rewrites }
 import ./service { Service }
 import ./state { State, database }
 import ./udp
@@ -38,6 +40,9 @@ claim never uses State.remove_person except [forgetting.erase]
 claim never uses forgetting.erase except [Service.erase]
 claim never uses Service.check_attempt except [Service.respond]
 claim never uses Service.erase except [Service.respond]
+
+// Nothing else can say that the files have been rewritten.
+claim never uses Rewrites except [rewrites.purge_files]
 
 const min_key_size = 32
 
@@ -119,7 +124,9 @@ fn main() {
   with saved_state.Store = database.open_in(options.data.path(), forgetting.store_options) {
     database.upkeep().run(() => {
       adopt_key(pseudonyms)
-      serve_until_stopped(options.listen, service)
+      with Rewrites = Ledger(), Rewriter = semaphore.Semaphore.new(1) {
+        serve_until_stopped(options.listen, service)
+      }
     })
   }
 }

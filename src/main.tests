@@ -458,6 +458,39 @@ test "an erasure is complete when it's confirmed, though other requests overlap 
   })
 }
 
+test "an erasure that arrives during a rewrite of the files waits for another" {
+  pause = each(0..12) * 100ms
+  with_server(() => {
+    for to in [traceable_address, "ann@example.ch", "urs@example.ch"] {
+      expect ask(to: to) == "DEFER 300"
+    }
+
+    set_disk_fault(:slow(200ms))
+    replies = tasks.all(
+      () => send(request("ERASE\tann@example.ch"), "first-operator"),
+      () => send(request("ERASE\turs@example.ch"), "second-operator"),
+      () => {
+        wait(pause)
+        (erase(traceable_address), count_files_containing(traceable_pseudonym))
+      },
+    )
+    expect replies == ("ERASED", "ERASED", ("ERASED", 0))
+  })
+}
+
+test "whatever fails, erasures that share a rewrite are complete when they're confirmed" {
+  with_server(() => {
+    expect ask(to: traceable_address) == "DEFER 300"
+    _ = simulate(() => tasks.map_index(3, i => {
+      reply = send(request("ERASE\t{traceable_address}"), "operator-{i}")
+      if reply == "ERASED" { expect count_files_containing(traceable_pseudonym) == 0 }
+    }))
+
+    expect erase(traceable_address) == "ERASED"
+    expect count_files_containing(traceable_pseudonym) == 0
+  })
+}
+
 test "whatever fails, a confirmed erasure is complete, and another can be repeated" {
   with_server(() => {
     expect ask(to: traceable_address) == "DEFER 300"
