@@ -18,7 +18,7 @@ pub fn sender(text: Str) -> Text {
   // Ordinary senders aren't merged: each is just its mailbox.
   claim if not mailbox_of(text).may_have_ids() { result == mailbox(text) }
 
-  // No sender can pass for one of another domain.
+  // Ignoring its ids never changes a sender's domain.
   claim result.ends_with("@{mailbox_of(text).domain}")
 
   address = mailbox_of(text)

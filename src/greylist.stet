@@ -47,6 +47,9 @@ pub fn judge(record: Record?, is_trusted: Bool, at: Moment, policy: Policy) -> V
       and (found.stage is :passed or policy.delay <= at - found.since < policy.retry_window)
   }
 
+  // **A trusted network** never waits.
+  claim if is_trusted { result.wait() is none }
+
   // **Proper retries** are accepted, and nothing else counts as one.
   claim (result is :proper_retry) == is_proper_retry(record, at, policy)
 

@@ -8,7 +8,7 @@ import ./forgetting
 import ./greylist { Verdict }
 import ./networks { Networks }
 import ./policy { Policy }
-import ./protocol { Attempt, Reply, Request }
+import ./protocol { Attempt, Envelope, Reply, Request }
 import ./pseudonyms { Pseudonym, Pseudonymizer }
 import ./state { Person, Relationship, State, database }
 
@@ -47,6 +47,14 @@ pub fn Service.respond(self, datagram: [u8]) -> Text? {
     any protocol.open_envelope(_) returned some(envelope) {
       envelope.is_verified(datagram, @request_key)
     }
+  }
+
+  // The reply words what came of the request, and only one that can't be read is called malformed.
+  claim if succeeds and result is some(text) { Reply.to_datagram returned text }
+  claim before Reply.to_datagram(worded, _) {
+    Service.check_attempt returned worded
+      or Service.erase returned worded
+      or (worded is :malformed and Envelope.request returned none)
   }
 
   envelope = try protocol.open_envelope(datagram, @request_key)
