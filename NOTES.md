@@ -6,6 +6,13 @@ SPEC.md is a brief, so these were decided without the owner.
 - **Does further mail renew a relationship?** No, or a regular correspondent would never expire. So each is deferred again once in every retention period, unless its network is trusted.
 - **What if a verdict can't be saved,** as when the disk or memory is full? The mail is accepted, since a retry couldn't be recognized.
 - **Which protocol do the mail servers speak?** None is given, so it has its own (README.md). Each mail server needs a small adapter, and a clock that's right to within a minute.
+- **Should an erasure also hold against late copies of earlier mail?** It doesn't. A `CHECK` that arrives after it makes a new hashed record, even if it's a copy that was delayed by less than the tolerance. To stop that, the server would have to remember whom it had erased for twice the tolerance, and couldn't greylist their new mail meanwhile. To be sure today, close the mailbox, wait twice the tolerance, and then erase.
+- **Should a late copy of an `ERASE` be ignored?** It's carried out again, so a sender who was deferred since the first one has to wait again. Ignoring it would spare that sender, but `ERASED` could then be given while records remain.
+- **Should an erasure reach other people's records?** It removes those that have the address as their sender. If it looks like a bounce address, that includes the records of every address that counts as the same sender, and they all have to wait again. Otherwise a hash of the address would stay.
+- **How far should the clocks be trusted?** Fully, since nothing is kept to check them by. If they were all an hour fast and are put right, a sender who was deferred then waits an hour longer, and a record is kept an hour longer. If the server's clock is wrong by more than a record's lifetime, either way and even briefly, the record is removed. If it's set back by the delay or more, copies of an erased attempt and its retry can count again. Saving the latest time would stop that, but one fast clock would then stop all greylisting until that date.
+- **Should one network be able to fill the memory?** It can, since a quota could defer proper retries. Unfamiliar mail is then let through, with a line in the log for each message, until records expire.
+- **Should an address in `<>`, or with a space beside it, be tidied or refused?** It counts as another address, so its erasure answers `ERASED` and misses the plain one. Likewise BATV is only understood with its tag first, and not as `prvs=ann=TAG@`.
+- **Should the server refuse one secret for both keys?** It only warns, though the mail servers could then tell whose a saved record is.
 
 ## Rules that must always hold
 1. Mail from an unfamiliar sender on an untrusted network is deferred, if that can be saved.
@@ -17,16 +24,17 @@ SPEC.md is a brief, so these were decided without the owner.
 7. Only the provider's own machines can ask for a verdict or an erasure.
 
 ## Other rules
-- Case, Unicode form, quotes, a `+tag`, a final dot, and BATV or SRS wrapping don't make an address a different one. Aliases do, so each has to be erased separately.
+- Case, Unicode form, quotes, a `+tag`, a final dot, and BATV or SRS wrapping don't make an address a different one. Aliases do, so each has to be erased separately. So do ß for ss, Turkish ı for i, and in a domain ς for σ.
 - A sender's words that have digits are ignored if `bounce`, `bounces` or `return` is a word of its local part or the first label of its domain. A local part with a word of 16 or more hex digits is ignored altogether.
-- Where pools overlap, the narrowest range wins. The same range in two pools is refused. Renaming a pool makes it a new network.
+- Where pools overlap, the narrowest range wins. The same range in two pools is refused, even if one has its IPv4-mapped form. Renaming a pool makes it a new network.
 - Mail that's accepted as `trusted` or `known` leaves no trace.
-- An erasure also removes the records that have the address as their sender, and the trust that any of those records gave. If it looks like a bounce address, that includes the records of the other addresses that count as the same sender, but not the mail that those received.
-- An erasure isn't a ban. A later `CHECK` makes a new hashed record, even if it's a copy that was delayed by less than the tolerance.
-- An expired record stops counting at once. It's removed within the tolerance and a minute, and leaves the files within another hour. Nothing is removed while the server is stopped.
+- An erasure removes the trust that its records gave. It doesn't remove the mail received by other addresses that count as the same sender.
+- Erasures that overlap share rewrites of the files, and verdicts go on meanwhile. But if more are waiting than the server has workers, which is usually at least 512, new requests wait for a rewrite to end.
+- A rewrite needs room for a second copy of the files. On a full disk an erasure gets `ERROR unsaved`, and expired records stay in the files.
+- An expired record stops counting at once. A sweep for it begins within the tolerance and a minute, and it leaves the files within an hour of being removed. A backlog of a million takes a minute or two to sweep. Nothing is removed while the server is stopped.
+- If the clock is set back by up to a minute, a `CHECK` goes by the old time until the clock has caught up. So with a short tolerance, it may get `ERROR stale` meanwhile.
 - The data folder and its files are created private to the server's user, whatever the umask.
 - Backups and freed disk blocks are beyond an erasure's reach, so don't back the data up, and encrypt the disk.
 - A changed policy applies to the records that are already saved.
 - A record that's dated further ahead than its lifetime, by clocks that were wrong, counts as expired.
 - The server won't start with a new PSEUDONYM_KEY while it has records. To change the key, delete the data folder.
-- No network has a quota, since that could defer proper retries. A flood that fills memory lets unfamiliar mail through until records expire.

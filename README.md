@@ -45,7 +45,7 @@ A request is one datagram of up to 8,192 bytes, and its fields are separated by 
 
 - SIGNATURE is the HMAC-SHA-256, in hex, of all that follows the first tab, apart from an optional final newline. A datagram that's too long or wrongly signed gets no reply.
 - TIME is when the mail server saw the attempt, in Unix seconds. **If no reply comes, send the same bytes again.** A copy is told from a retry by its time.
-- SENDER is empty for a bounce. Replace any tab in an address with a space.
+- Addresses have no `<>` around them, and SENDER is empty for a bounce. Replace any tab in an address with a space.
 
 The reply is the request's signature, a tab, one of these and a newline:
 
@@ -67,8 +67,9 @@ The proofs take the libraries on trust: the store's tables, indexes and saving, 
 **Verdicts,** for a request that isn't stale:
 - An early retry leaves the waiting period as it is, and further mail doesn't renew a known sender's record.
 - A retry after the delay and within the window is accepted, and so is a sender who waits just as long as it was told to.
-- Early retries, duplicates, sweeps and other people's mail and erasures can't spoil that retry. That assumes that the policy stays the same, the clock isn't set back, and no attempt from after the window overtakes it.
+- Early retries, copies of a `CHECK`, sweeps and other people's mail can't spoil that retry. Nor can an erasure, unless it's of that recipient or of an address that counts as that sender. That assumes that the policy stays the same, the clock isn't set back, and no attempt from after the window overtakes it.
 - Unless its network is trusted, nobody is accepted without such a retry within the retention period. The exception is `ACCEPT unsaved`, which is only given when saving has failed.
+- A trusted network is never deferred.
 - A request is judged at its own time, by the policy in the flags.
 
 **Trust:**
@@ -81,11 +82,11 @@ The proofs take the libraries on trust: the store's tables, indexes and saving, 
 
 **Erasure:**
 - It looks for the hashes of the same spellings that a `CHECK` saves for that address, as a recipient and as a sender, and it removes no other records.
-- `ERASED` comes only after a saved batch has left none of them, and a rewrite of the files has then succeeded. A `CHECK` that overlaps the erasure may make a new one.
+- `ERASED` comes only after a saved batch has left none of them, and a rewrite of the files has then succeeded: its own, or one that the server's count of rewrites shows to have begun later. A rewrite is only counted once it has succeeded. A `CHECK` that overlaps the erasure, or a late copy of one, may make a new record.
 - A stale erasure removes nothing, and a fresh one is only refused if it can't be finished.
 
 **Signatures:**
-- A datagram gets a reply, a verdict or an erasure only if its first field is the HMAC, under REQUEST_KEY, of all that follows the first tab, apart from a final newline. What's carried out is what was read from those bytes.
+- A datagram gets a reply, a verdict or an erasure only if its first field is the HMAC, under REQUEST_KEY, of all that follows the first tab, apart from a final newline. What's carried out is what was read from those bytes, and the reply is worded from what came of it.
 
 **Addresses:**
 - A sender with no bounce word and no word of 16 hex digits has the same spelling as its mailbox, so it isn't merged with others. Every sender keeps its mailbox's domain.
@@ -94,6 +95,7 @@ The proofs take the libraries on trust: the store's tables, indexes and saving, 
 - Reading a request's fields, accepting every right signature, and wording the reply.
 - Finding a client's pool, and giving each address one spelling: which spellings are one mailbox, and which bounce addresses are one sender. The proofs take those answers as they come, and take it that each name has one hash of its own.
 - Trust with a `--trust-after` of over 20. That's counted in a faster way, which tells networks apart by 64 bits of their hashes.
+- That the count of rewrites stays right when erasures overlap. That erasures don't hold verdicts up is tested by slow/erasures.py, which has to be run by hand.
 - That a sweep runs every minute, and that verdicts and sweeps are given the machine's time.
 - That no address or key reaches the disk or the log, that the files are private, and that an erased or expired record's hash leaves them.
 - Restarts, crashes, power failures, a full disk, full memory and requests that overlap.
