@@ -76,6 +76,10 @@ fn ask(client: Str = "192.0.2.1", from: Str = "bo@far.test", to: Str = "ann@exam
   send(attempt(client, from, to))
 }
 
+// A socket for a request that meets faults. A late or second reply may be left in it, so nothing
+// else is sent from it.
+const unlucky_client = "unlucky"
+
 fn erase(address: Str) -> Text { send(request("ERASE\t{address}"), "operator") }
 
 test "an unfamiliar sender is deferred, and is accepted after a proper retry" {
@@ -495,7 +499,7 @@ test "whatever fails, a confirmed erasure is complete, and another can be repeat
   with_server(() => {
     expect ask(to: traceable_address) == "DEFER 300"
     expect ask() == "DEFER 300"
-    reply = simulate(() => erase(traceable_address))
+    reply = simulate(() => send(request("ERASE\t{traceable_address}"), unlucky_client))
     if reply != "ERASED" { expect erase(traceable_address) == "ERASED" }
     expect count_files_containing(traceable_pseudonym) == 0
     expect record_count() == 1
@@ -529,13 +533,24 @@ test "a deferral isn't sent until it's on the disk" {
 
 test "whatever fails, a sender who was deferred is accepted after the wait" {
   with_server(() => {
-    reply = simulate(() => ask())
+    reply = simulate(() => send(attempt(), unlucky_client))
     expect ["DEFER 300", "ACCEPT unsaved", "no reply"].has(reply)
     expect ask(from: "other@far.test") == "DEFER 300"
     power_loss()
     start([])
     move_clock(5m)
     if reply == "DEFER 300" { expect ask() == "ACCEPT retried" }
+  })
+}
+
+test "a datagram that the network repeats leaves one record" {
+  with_server(() => {
+    reply = simulate(
+      replay: "repeated(datagram, 1), error(Disk.open, 1, failed(other))",
+      () => send(attempt(), unlucky_client),
+    )
+    expect reply == "DEFER 300" and ask(from: "other@far.test") == "DEFER 300"
+    expect record_count() == 2
   })
 }
 
