@@ -6,8 +6,8 @@ import sha256
 import tasks
 import server/scenarios {
   checkpoint, count_files_containing, count_writes_containing, day, kill, main_host, move_clock,
-  power_loss, run_command, send_sigterm, set_disk_fault, start, stored_rows, udp_connect_to, wait,
-  write_bytes,
+  power_loss, read_file_bytes, run_command, send_sigterm, set_disk_fault, start, stored_rows,
+  udp_connect_to, wait, write_bytes,
 }
 
 with scenarios
@@ -391,6 +391,69 @@ test "an erasure finds a recipient's records, however the mail spelled the addre
     expect ask(to: in_mail) == "DEFER 300"
     expect erase(in_erasure) == "ERASED"
     expect record_count() == 0
+  })
+}
+
+// Looks for the second seven bytes of an address's pseudonym. The store escapes some bytes, so
+// expect to find them before you expect them to be gone.
+fn files_have_pseudonym(address: Str) -> Bool {
+  pseudonym = sha256.hmac(pseudonym_key, "address \{{address.size}:{address}}").to_send()
+  piece = pseudonym[7..14]
+  names = main_host().run_function(() => io.list_names("data"))
+  names.any(name => read_file_bytes("data/{name}") is some(file) and file.contains(piece))
+}
+
+test "an erasure finds the mail that came for an address in brackets" {
+  with_server(() => {
+    expect ask(from: "cy@far.test", to: "<eva@example.ch>") == "DEFER 300"
+    expect files_have_pseudonym("eva@example.ch")
+    expect erase("eva@example.ch") == "ERASED"
+    expect not files_have_pseudonym("eva@example.ch")
+    move_clock(5m)
+    expect ask(from: "cy@far.test", to: "<eva@example.ch>") == "DEFER 300"
+  })
+}
+
+test "an erasure finds an address that was pasted with white space or brackets" {
+  pasted =
+    each("hal@example.ch ", "hal@example.ch\r", "\u{a0}hal@example.ch", "< <Hal+x@Example.ch> >")
+  with_server(() => {
+    expect ask(from: "cy@far.test", to: "hal@example.ch") == "DEFER 300"
+    expect erase(pasted) == "ERASED"
+    move_clock(5m)
+    expect ask(from: "cy@far.test", to: "hal@example.ch") == "DEFER 300"
+  })
+}
+
+test "a retry is recognized with brackets or without" {
+  with_server(() => {
+    expect ask(from: "<prvs=0001aaaaaa=bo@far.test>", to: "<ann@example.ch>") == "DEFER 300"
+    move_clock(100s)
+    expect ask(from: "bo@far.test", to: "ann@example.ch") == "DEFER 200"
+    move_clock(200s)
+    expect ask(from: "<prvs=0002bbbbbb=bo@far.test>", to: "<ann@example.ch>") == "ACCEPT retried"
+  })
+}
+
+test "empty brackets are the empty sender, and can't be a recipient or be erased" {
+  with_server(() => {
+    expect ask(from: "<>", to: "urs@example.ch") == "DEFER 300"
+    expect erase("<>") == "ERROR malformed"
+    expect erase(" ") == "ERROR malformed"
+    expect ask(to: "< >") == "ERROR malformed"
+    expect record_count() == 1
+    move_clock(5m)
+    expect ask(from: "", to: "urs@example.ch") == "ACCEPT retried"
+  })
+}
+
+test "a lone bracket, or a space within an address, makes it another address" {
+  with_server(() => {
+    expect ask(from: "cy@far.test", to: `"a b"@example.ch`) == "DEFER 300"
+    expect erase("ab@example.ch") == "ERASED"
+    expect erase(`<"a b"@example.ch`) == "ERASED"
+    move_clock(5m)
+    expect ask(from: "cy@far.test", to: `<"a b"@example.ch>`) == "ACCEPT retried"
   })
 }
 
