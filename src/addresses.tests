@@ -1,3 +1,5 @@
+import ./surroundings { Surrounding, surrounded, white_space }
+
 test "every spelling of a mailbox is the same mailbox, and the same sender" {
   spelling = each(
     "Ann@Example.CH",
@@ -99,7 +101,17 @@ test "two mailboxes that look like bounce addresses are still two mailboxes" {
   expect mailbox("return-1@example.ch") != mailbox("return-2@example.ch")
 }
 
-type Piece = prefix(u8) | equals | at | plus | quote | backslash | other(Text)
+type Piece =
+  | prefix(u8)
+  | equals
+  | at
+  | plus
+  | quote
+  | backslash
+  | open
+  | close
+  | space
+  | other(Text)
 
 fn Piece.text(self) -> Text {
   match self {
@@ -109,6 +121,9 @@ fn Piece.text(self) -> Text {
     :plus => "+"
     :quote => `"`
     :backslash => `\`
+    :open => "<"
+    :close => ">"
+    :space => " "
     :other(text) => text
   }
 }
@@ -165,6 +180,43 @@ test "no wrappings, in any order, make any mailbox another" (
   for wrapping in wrappings { wrapped = wrapping.around(wrapped) }
   expect mailbox(wrapped.text()) == mailbox(plain.text())
   expect sender(wrapped.text()) == sender(plain.text())
+}
+
+test "no brackets or white space around any address make it another" (
+  pieces: List<Piece>,
+  surroundings: List<Surrounding>,
+) {
+  address = pieces.map(piece => piece.text()).join("")
+  expect mailbox(surrounded(address, surroundings)) == mailbox(address)
+  expect sender(surrounded(address, surroundings)) == sender(address)
+}
+
+test "a character beside an address is only ignored if it's white space" {
+  for code in 0..=0xffff {
+    char = Char.of(u32(code)) else continue
+    is_space = white_space.has(char)
+    expect (mailbox("{char}ann@example.ch") == "ann@example.ch") == is_space
+    expect (mailbox("ann@example.ch{char}") == "ann@example.ch") == (is_space or char == '.')
+  }
+}
+
+// Records are saved under these spellings too.
+test "a lone bracket stays, and so do brackets and spaces within an address" (
+  surroundings: List<Surrounding>,
+) {
+  for address in [
+    "<ann@example.ch",
+    "ann@example.ch>",
+    ">ann@example.ch<",
+    "eva <eva@example.ch>",
+    "<ann>@example.ch",
+    "ann@<example.ch>",
+    "a b @ example.ch",
+  ] {
+    expect mailbox(surrounded(address, surroundings)) == address
+  }
+
+  expect mailbox(surrounded(`" a b "@example.ch`, surroundings)) == " a b @example.ch"
 }
 
 test "no letter's case or encoding makes any mailbox another, wherever the letter is" {

@@ -9,6 +9,7 @@ import server/scenarios {
   power_loss, read_file_bytes, run_command, send_sigterm, set_disk_fault, start, stored_rows,
   udp_connect_to, wait, write_bytes,
 }
+import ./surroundings { Surrounding, surrounded }
 
 with scenarios
 
@@ -454,6 +455,39 @@ test "a lone bracket, or a space within an address, makes it another address" {
     expect erase(`<"a b"@example.ch`) == "ERASED"
     move_clock(5m)
     expect ask(from: "cy@far.test", to: `<"a b"@example.ch>`) == "ACCEPT retried"
+  })
+}
+
+// A mail server has to replace each tab, since those separate the fields.
+fn as_field(address: Str, surroundings: [Surrounding]) -> Text {
+  surrounded(address, surroundings).replace("\t", " ")
+}
+
+test "nothing around an address changes a verdict, or what an erasure removes" (
+  around_sender: List<Surrounding>,
+  around_recipient: List<Surrounding>,
+  around_erased: List<Surrounding>,
+) {
+  with_server(() => {
+    for from in ["return-1@far.test", ""] {
+      expect ask(from: as_field(from, around_sender), to: as_field("ann@x.ch", around_recipient))
+        == "DEFER 300"
+      move_clock(5m)
+      expect ask(from: from, to: "ann@x.ch") == "ACCEPT retried"
+    }
+
+    expect ask(to: as_field("", around_recipient)) == "ERROR malformed"
+    expect erase(as_field("", around_erased)) == "ERROR malformed"
+    expect record_count() == 2
+    expect erase(as_field("return-1@far.test", around_erased)) == "ERASED" and record_count() == 1
+    expect erase(as_field("ann@x.ch", around_erased)) == "ERASED" and record_count() == 0
+  })
+}
+
+test "the signature covers what's around an address" {
+  with_server(() => {
+    expect send(attempt().replace("ann@example.ch", each("<ann@example.ch>", "ann@example.ch ")))
+      == "no reply"
   })
 }
 
