@@ -11,7 +11,7 @@ SPEC.md is a brief, so these were decided without the owner.
 - **Should an erasure reach other people's records?** It removes those that have the address as their sender. If it looks like a bounce address, that includes the records of every address that counts as the same sender, and they all have to wait again. Otherwise a hash of the address would stay.
 - **How far should the clocks be trusted?** Fully, since nothing is kept to check them by. If they were all an hour fast and are put right, a sender who was deferred then waits an hour longer, and a record is kept an hour longer. If the server's clock is wrong by more than a record's lifetime, either way and even briefly, the record is removed. If it's set back by the delay or more, copies of an erased attempt and its retry can count again. Saving the latest time would stop that, but one fast clock would then stop all greylisting until that date.
 - **Should one network be able to fill the memory?** It can, since a quota could defer proper retries. Unfamiliar mail is then let through, with a line in the log for each message, until records expire.
-- **Should an address in `<>`, or with a space beside it, be tidied or refused?** It counts as another address, so its erasure answers `ERASED` and misses the plain one. Likewise BATV is only understood with its tag first, and not as `prvs=ann=TAG@`.
+- **Should BATV be understood with its tag last,** as in `prvs=ann=TAG@`? It's only understood with its tag first.
 - **Should the server refuse one secret for both keys?** It only warns, though the mail servers could then tell whose a saved record is.
 
 ## Rules that must always hold
@@ -22,9 +22,12 @@ SPEC.md is a brief, so these were decided without the owner.
 5. Everything that's remembered, including a network's trust, is forgotten when the retention policy says.
 6. Once a recipient's records are erased, their address appears nowhere in the saved state.
 7. Only the provider's own machines can ask for a verdict or an erasure.
+8. Brackets or white space around an address never change a verdict, or what an erasure removes.
 
 ## Other rules
 - Case, Unicode form, quotes, a `+tag`, a final dot, and BATV or SRS wrapping don't make an address a different one. Aliases do, so each has to be erased separately. So do ß for ss, Turkish ı for i, and in a domain ς for σ.
+- Brackets and white space are only taken off the address as it was sent, before those rules apply. So any inside its quotes or its wrapping stay.
+- A record that an earlier version saved with brackets or white space around an address can't be matched or erased by that address, and is left to expire.
 - A sender's words that have digits are ignored if `bounce`, `bounces` or `return` is a word of its local part or the first label of its domain. A local part with a word of 16 or more hex digits is ignored altogether.
 - Where pools overlap, the narrowest range wins. The same range in two pools is refused, even if one has its IPv4-mapped form. Renaming a pool makes it a new network.
 - Mail that's accepted as `trusted` or `known` leaves no trace.

@@ -45,7 +45,9 @@ A request is one datagram of up to 8,192 bytes, and its fields are separated by 
 
 - SIGNATURE is the HMAC-SHA-256, in hex, of all that follows the first tab, apart from an optional final newline. A datagram that's too long or wrongly signed gets no reply.
 - TIME is when the mail server saw the attempt, in Unix seconds. **If no reply comes, send the same bytes again.** A copy is told from a retry by its time.
-- Addresses have no `<>` around them, and SENDER is empty for a bounce. Replace any tab in an address with a space.
+- White space at either end of an address, as Unicode defines it, and pairs of `<>` around the whole of it are ignored. The signature still covers them. A tab always ends a field, so replace any in or beside an address with a space.
+- SENDER is empty, or `<>`, for a bounce. A RECIPIENT or an ADDRESS with nothing left gets `ERROR malformed`.
+- A lone bracket stays, and so do spaces and brackets within an address. So `Eva <eva@example.ch>` isn't understood: it counts as another address, and its erasure gets `ERASED` but leaves Eva's records.
 
 The reply is the request's signature, a tab, one of these and a newline:
 
@@ -93,7 +95,7 @@ The proofs take the libraries on trust: the store's tables, indexes and saving, 
 
 ## What's only tested
 - Reading a request's fields, accepting every right signature, and wording the reply.
-- Finding a client's pool, and giving each address one spelling: which spellings are one mailbox, and which bounce addresses are one sender. The proofs take those answers as they come, and take it that each name has one hash of its own.
+- Finding a client's pool, and giving each address one spelling: that brackets and white space around it are ignored, which other spellings are one mailbox, and which bounce addresses are one sender. The proofs take those answers as they come, and take it that each name has one hash of its own.
 - Trust with a `--trust-after` of over 20. That's counted in a faster way, which tells networks apart by 64 bits of their hashes.
 - That the count of rewrites stays right when erasures overlap. That erasures don't hold verdicts up is tested by slow/erasures.py, which has to be run by hand.
 - That a sweep runs every minute, and that verdicts and sweeps are given the machine's time.

@@ -10,7 +10,17 @@ const word_separators = ascii_set("-._=/")
 
 data Address { local: Text, domain: Text }
 
-// Returns the mailbox behind an address, with no case, quotes, +tag, BATV or SRS.
+// Returns an address without the white space and the pairs of angle brackets around it.
+pub fn bare(text: Str) -> Str {
+  var address = unicode.trim(text)
+  while address.strip_prefix("<")?.strip_suffix(">") is some(inner) {
+    address = unicode.trim(inner)
+  }
+
+  address
+}
+
+// Returns the mailbox behind an address, bare and with no case, quotes, +tag, BATV or SRS.
 pub fn mailbox(text: Str) -> Text { mailbox_of(text).text() }
 
 // The same, but also without the numbers that a bounce address gets for each message.
@@ -37,7 +47,7 @@ spec fn Address.may_have_ids(self) -> Bool {
 fn Address.text(self) -> Text { "{@local}@{@domain}" }
 
 fn mailbox_of(text: Str) -> Address {
-  lowered = unicode.nfc(unicode.lower(text))
+  lowered = unicode.nfc(unicode.lower(bare(text)))
   (local, domain) = lowered.cut_last('@')
   var address = Address { local, domain: domain else "" }
   while address.unwrapped() is some(inner) { address = inner }

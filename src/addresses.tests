@@ -178,8 +178,12 @@ test "no wrappings, in any order, make any mailbox another" (
   plain = Address { local: name.map(piece => piece.text()).join(""), domain: "example.ch" }
   var wrapped = plain
   for wrapping in wrappings { wrapped = wrapping.around(wrapped) }
-  expect mailbox(wrapped.text()) == mailbox(plain.text())
-  expect sender(wrapped.text()) == sender(plain.text())
+
+  // A name only keeps the white space that it begins with while it's wrapped.
+  keeps_space = not wrappings.is_empty() and white_space.any(it => plain.local.starts_with("{it}"))
+  simplest = if keeps_space { Wrapping.quotes.around(plain) } else { plain }
+  expect mailbox(wrapped.text()) == mailbox(simplest.text())
+  expect sender(wrapped.text()) == sender(simplest.text())
 }
 
 test "no brackets or white space around any address make it another" (

@@ -3,6 +3,7 @@
 import addr
 import codec
 import keys
+import ./addresses
 import ./greylist { Verdict }
 
 pub const max_datagram_size = 8_192
@@ -49,9 +50,9 @@ pub fn Envelope.request(self) -> Request? {
 
 fn parse_command(text: Str) -> Command? {
   match text.split('\t').list() {
-    ["CHECK", client, sender, recipient] if not recipient.is_empty() =>
+    ["CHECK", client, sender, recipient] if not addresses.bare(recipient).is_empty() =>
       :check(Attempt { client: try addr.parse(client), sender, recipient })
-    ["ERASE", address] if not address.is_empty() => :erase(address)
+    ["ERASE", address] if not addresses.bare(address).is_empty() => :erase(address)
     else => none
   }
 }

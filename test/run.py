@@ -30,6 +30,13 @@ def padded_attempt(filler, size):
     return attempt % (filler * room)[:room]
 
 
+def surrounded_attempt(size):
+    """The same, by putting brackets and spaces around its recipient."""
+    attempt = b"CHECK\t192.0.2.1\tbo@far.test\t%surs@example.ch%s"
+    pairs, spaces = divmod(size - len(sign(attempt % (b"", b""))), 3)
+    return attempt % (b"< " * pairs, b">" * pairs + b" " * spaces)
+
+
 def files_have_pseudonym(address):
     message = b"address {%d:%s}" % (len(address), address)
     first_piece = hmac.digest(PSEUDONYM_KEY.encode(), message, "sha256")[:7]
@@ -59,7 +66,8 @@ def test_load():
 
         fillers = [b"a", b"prvs==", b"srs0====", b"\xff", "\u0308\u0323".encode(), b"bounce-1-"]
         largest = [padded_attempt(filler, MAX_DATAGRAM_SIZE) for filler in fillers]
-        expect("largest datagrams", largest, {"DEFER": len(fillers)})
+        largest.append(surrounded_attempt(MAX_DATAGRAM_SIZE))
+        expect("largest datagrams", largest, {"DEFER": len(largest)})
         expect_private_files()
 
     with running_server() as server:
