@@ -730,6 +730,22 @@ test "a key that's missing or short is refused" {
   })
 }
 
+test "one secret for both keys is refused, before the data folder is made" {
+  secret = "0123456789abcdef".repeat(4)
+  with_no_server(() => {
+    since = checkpoint()
+    expect exit_code_with(variables: "REQUEST_KEY={secret} PSEUDONYM_KEY={secret}") == 2
+    expect since.was_logged("PSEUDONYM_KEY: can't be the same secret as REQUEST_KEY")
+    expect since.places_reached(secret).is_empty() and not since.was_logged("listening")
+    expect not main_host().run_function(() => io.exists("data"))
+
+    start(places + ["REQUEST_KEY={secret}", "PSEUDONYM_KEY={secret[..63]}e"])
+    body = "{checkpoint().at / 1000}\tCHECK\t192.0.2.1\tbo@far.test\tann@example.ch"
+    expect send(sign(body, key: secret)) == "DEFER 300"
+    expect main_host().run_function(() => io.exists("data"))
+  })
+}
+
 test "a network is trusted after just as many retries as --trust-after says" {
   needed = each(1, 2, 4, 7)
   with_server("--trust-after {needed}", () => {
