@@ -20,11 +20,7 @@ import ./state { State, database }
 import ./udp
 
 // Requests are checked with REQUEST_KEY, and judged by the policy in the flags.
-claim before Service.respond(service, _) {
-  any Keys.get(name) returned some(key) {
-    name == "REQUEST_KEY" and identical(key, service.request_key)
-  }
-}
+claim before Service.respond(service, _) { is_request_key(service.request_key) }
 
 claim before Service.respond(service, _) {
   any cli.read<Options>(_) returned options { service.policy == options.policy() }
@@ -32,6 +28,34 @@ claim before Service.respond(service, _) {
 
 claim before State.remove_expired(_, _, policy, _) {
   any cli.read<Options>(_) returned options { policy == options.policy() }
+}
+
+// Records are hashed with PSEUDONYM_KEY. The server doesn't open its data or listen until it knows
+// that the mail servers' key isn't that secret.
+claim before Pseudonymizer.new(key) { is_pseudonym_key(key) }
+claim before saved_state.Database.open_in(_) { keys_were_told_apart() }
+claim before net.listen_udp(_) { keys_were_told_apart() }
+
+spec fn is_request_key(key: keys.Key) -> Bool {
+  any Keys.get(name) returned some(given) { name == "REQUEST_KEY" and identical(given, key) }
+}
+
+spec fn is_pseudonym_key(key: keys.Key) -> Bool {
+  any Keys.get_signing_key(name) returned some(given) {
+    name == "PSEUDONYM_KEY" and identical(given, key)
+  }
+}
+
+// A program can't read its keys, but two are different if one rejects what the other has signed.
+spec fn keys_were_told_apart() -> Bool {
+  any Keys.sign(signer, message) returned :ok(signature) {
+    any keys.verify(verifier, checked, given) returned none {
+      is_pseudonym_key(signer)
+        and is_request_key(verifier)
+        and checked == message
+        and given == signature
+    }
+  }
 }
 
 // A verdict or an erasure can only be reached through the signature check.

@@ -746,6 +746,12 @@ test "one secret for both keys is refused, before the data folder is made" {
   })
 }
 
+test "one secret is refused however each key is written" {
+  forms = [request_key, "hex:{codec.hex(request_key)}", "base64:{codec.base64(request_key)}"]
+  variables = "REQUEST_KEY='{each(forms)}' PSEUDONYM_KEY='{each(forms)}'"
+  with_no_server(() => { expect exit_code_with(variables: variables) == 2 })
+}
+
 test "a network is trusted after just as many retries as --trust-after says" {
   needed = each(1, 2, 4, 7)
   with_server("--trust-after {needed}", () => {
