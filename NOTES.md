@@ -12,7 +12,6 @@ SPEC.md is a brief, so these were decided without the owner.
 - **How far should the clocks be trusted?** Fully, since nothing is kept to check them by. If they were all an hour fast and are put right, a sender who was deferred then waits an hour longer, and a record is kept an hour longer. If the server's clock is wrong by more than a record's lifetime, either way and even briefly, the record is removed. If it's set back by the delay or more, copies of an erased attempt and its retry can count again. Saving the latest time would stop that, but one fast clock would then stop all greylisting until that date.
 - **Should one network be able to fill the memory?** It can, since a quota could defer proper retries. Unfamiliar mail is then let through, with a line in the log for each message, until records expire.
 - **Should BATV be understood with its tag last,** as in `prvs=ann=TAG@`? It's only understood with its tag first.
-- **Should the server refuse one secret for both keys?** It only warns, though the mail servers could then tell whose a saved record is.
 
 ## Rules that must always hold
 1. Mail from an unfamiliar sender on an untrusted network is deferred, if that can be saved.
@@ -23,6 +22,7 @@ SPEC.md is a brief, so these were decided without the owner.
 6. Once a recipient's records are erased, their address appears nowhere in the saved state.
 7. Only the provider's own machines can ask for a verdict or an erasure.
 8. Brackets or white space around an address never change a verdict, or what an erasure removes.
+9. The server never runs with one secret for both keys.
 
 ## Other rules
 - Case, Unicode form, quotes, a `+tag`, a final dot, and BATV or SRS wrapping don't make an address a different one. Aliases do, so each has to be erased separately. So do ß for ss, Turkish ı for i, and in a domain ς for σ.

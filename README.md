@@ -26,6 +26,8 @@ ask ERASE ann@example.ch                                               # ERASED
 kill %%
 ```
 
+The two keys have to be different secrets, or every mail server could tell whose a saved record is. With one secret in both, the server exits with code 2 before it listens or touches the data folder.
+
 | Flag | Default | Meaning |
 |-|-|-|
 | `--pools FILE` | none | Each pool's name and ranges. Any server of a pool may retry for another. Outside a pool, a network is an IPv4 /24 or an IPv6 /64 |
@@ -90,6 +92,9 @@ The proofs take the libraries on trust: the store's tables, indexes and saving, 
 **Signatures:**
 - A datagram gets a reply, a verdict or an erasure only if its first field is the HMAC, under REQUEST_KEY, of all that follows the first tab, apart from a final newline. What's carried out is what was read from those bytes, and the reply is worded from what came of it.
 
+**Keys:**
+- The server doesn't open its data or listen until REQUEST_KEY has rejected a signature that PSEUDONYM_KEY made, so the two aren't one secret. Records are hashed with PSEUDONYM_KEY.
+
 **Addresses:**
 - A sender with no bounce word and no word of 16 hex digits has the same spelling as its mailbox, so it isn't merged with others. Every sender keeps its mailbox's domain.
 
@@ -99,6 +104,7 @@ The proofs take the libraries on trust: the store's tables, indexes and saving, 
 - Trust with a `--trust-after` of over 20. That's counted in a faster way, which tells networks apart by 64 bits of their hashes.
 - That the count of rewrites stays right when erasures overlap. That erasures don't hold verdicts up is tested by slow/erasures.py, which has to be run by hand.
 - That a sweep runs every minute, and that verdicts and sweeps are given the machine's time.
+- That different secrets are accepted, and the exit code and message when they aren't different.
 - That no address or key reaches the disk or the log, that the files are private, and that an erased or expired record's hash leaves them.
 - Restarts, crashes, power failures, a full disk, full memory and requests that overlap.
 

@@ -138,6 +138,10 @@ fn main() {
   options = cli.read<Options>("greylist")
   request_key = checked_key("REQUEST_KEY", Keys.get("REQUEST_KEY"))
   pseudonyms = Pseudonymizer(checked_key("PSEUDONYM_KEY", Keys.get_signing_key("PSEUDONYM_KEY")))
+  if pseudonyms.shares_secret_with(request_key) {
+    fail settings.invalid("PSEUDONYM_KEY", "can't be the same secret as REQUEST_KEY")
+  }
+
   service = Service {
     policy: options.policy(),
     networks: options.networks(),

@@ -732,17 +732,21 @@ test "a key that's missing or short is refused" {
 
 test "one secret for both keys is refused, before the data folder is made" {
   secret = "0123456789abcdef".repeat(4)
+
+  // A scene begins with a folder named data.
+  flags: List<Text> = ["--listen", "127.0.0.1:8090", "--data", "new"]
   with_no_server(() => {
     since = checkpoint()
-    expect exit_code_with(variables: "REQUEST_KEY={secret} PSEUDONYM_KEY={secret}") == 2
+    refused = run_command("REQUEST_KEY={secret} PSEUDONYM_KEY={secret} {flags.join(" ")}")
+    expect refused.exit_code == 2 and refused.stdout.is_empty()
     expect since.was_logged("PSEUDONYM_KEY: can't be the same secret as REQUEST_KEY")
-    expect since.places_reached(secret).is_empty() and not since.was_logged("listening")
-    expect not main_host().run_function(() => io.exists("data"))
+    expect since.places_reached(secret).is_empty() and not refused.stderr.contains(secret)
+    expect not main_host().run_function(() => io.exists("new"))
 
-    start(places + ["REQUEST_KEY={secret}", "PSEUDONYM_KEY={secret[..63]}e"])
+    start(flags + ["REQUEST_KEY={secret}", "PSEUDONYM_KEY={secret[..63]}e"])
     body = "{checkpoint().at / 1000}\tCHECK\t192.0.2.1\tbo@far.test\tann@example.ch"
     expect send(sign(body, key: secret)) == "DEFER 300"
-    expect main_host().run_function(() => io.exists("data"))
+    expect main_host().run_function(() => io.exists("new"))
   })
 }
 

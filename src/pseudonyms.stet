@@ -8,16 +8,26 @@ pub type Pseudonymizer { key: keys.Key }
 
 pub fn Pseudonymizer.new(key: keys.Key) -> Pseudonymizer { Pseudonymizer { key } }
 
-fn Pseudonymizer.hash(self, message: keys.Message) -> Pseudonym {
+fn Pseudonymizer.sign(self, message: keys.Message) -> List<u8> {
   match Keys.sign(@key, message) {
-    :ok(mac) => {
-      var pseudonym: Pseudonym = [0; 16]
-      for i in 0..pseudonym.size { pseudonym[i] = mac[i] }
-      pseudonym
-    }
+    :ok(mac) => mac
     :refused => panic("the key is long enough, and has no other job")
     :timed_out | :canceled | :malformed => fail NoAnswer {}
   }
+}
+
+fn Pseudonymizer.hash(self, message: keys.Message) -> Pseudonym {
+  mac = @sign(message)
+  var pseudonym: Pseudonym = [0; 16]
+  for i in 0..pseudonym.size { pseudonym[i] = mac[i] }
+  pseudonym
+}
+
+// Whether the holder of `other` could make these pseudonyms. A key's bytes can't be read, so this
+// compares what the two keys sign.
+pub fn Pseudonymizer.shares_secret_with(self, other: keys.Key) -> Bool {
+  message: keys.Message = "comparison"
+  keys.verify(other, message, @sign(message)) is not none
 }
 
 pub fn Pseudonymizer.of_address(self, address: Str) -> Pseudonym { @hash("address {address}") }
