@@ -404,6 +404,15 @@ fn files_have_pseudonym(address: Str) -> Bool {
   names.any(name => read_file_bytes("data/{name}") is some(file) and file.contains(piece))
 }
 
+test "the server's first erasure rewrites the files" {
+  with_server(() => {
+    expect ask() == "DEFER 300"
+    expect files_have_pseudonym("ann@example.ch")
+    expect erase("ann@example.ch") == "ERASED"
+    expect not files_have_pseudonym("ann@example.ch")
+  })
+}
+
 test "an erasure finds the mail that came for an address in brackets" {
   with_server(() => {
     expect ask(from: "cy@far.test", to: "<eva@example.ch>") == "DEFER 300"
