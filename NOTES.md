@@ -23,6 +23,7 @@ SPEC.md is a brief, so these were decided without the owner.
 7. Only the provider's own machines can ask for a verdict or an erasure.
 8. Brackets or white space around an address never change a verdict, or what an erasure removes.
 9. The server never runs with one secret for both keys.
+10. `ERASED` is only given once the address's records have left the files.
 
 ## Other rules
 - Case, Unicode form, quotes, a `+tag`, a final dot, and BATV or SRS wrapping don't make an address a different one. Aliases do, so each has to be erased separately. So do ß for ss, Turkish ı for i, and in a domain ς for σ.

@@ -86,7 +86,8 @@ The proofs take the libraries on trust: the store's tables, indexes and saving, 
 
 **Erasure:**
 - It looks for the hashes of the same spellings that a `CHECK` saves for that address, as a recipient and as a sender, and it removes no other records.
-- `ERASED` comes only after a saved batch has left none of them, and a rewrite of the files has then succeeded: its own, or one that the server's count of rewrites shows to have begun later. A rewrite is only counted once it has succeeded. A `CHECK` that overlaps the erasure, or a late copy of one, may make a new record.
+- `ERASED` comes only after a saved batch has left none of them, and a rewrite of the files has then succeeded: its own, or one that the server's ledger of rewrites shows. A `CHECK` that overlaps the erasure, or a late copy of one, may make a new record.
+- A rewrite is numbered before it begins, and only entered in the ledger once it has succeeded. From the server's start, and in whatever order erasures take those steps, the ledger only shows an erasure a rewrite that began after its removal.
 - A stale erasure removes nothing, and a fresh one is only refused if it can't be finished.
 
 **Signatures:**
@@ -102,7 +103,7 @@ The proofs take the libraries on trust: the store's tables, indexes and saving, 
 - Reading a request's fields, accepting every right signature, and wording the reply.
 - Finding a client's pool, and giving each address one spelling: that brackets and white space around it are ignored, which other spellings are one mailbox, and which bounce addresses are one sender. The proofs take those answers as they come, and take it that each name has one hash of its own.
 - Trust with a `--trust-after` of over 20. That's counted in a faster way, which tells networks apart by 64 bits of their hashes.
-- That the count of rewrites stays right when erasures overlap. That erasures don't hold verdicts up is tested by slow/erasures.py, which has to be run by hand.
+- Overlapping erasures in the running server. The proofs cover each erasure's steps, and every order of those steps on one ledger, but take it that the server's tasks share that ledger a step at a time. That erasures don't hold verdicts up is tested by slow/erasures.py, which has to be run by hand.
 - That a sweep runs every minute, and that verdicts and sweeps are given the machine's time.
 - That different secrets are accepted, and the exit code and message when they aren't different.
 - That no address or key reaches the disk or the log, that the files are private, and that an erased or expired record's hash leaves them.

@@ -2,12 +2,17 @@
 //
 // Each task that's in the store's own call takes a turn on the core, ahead of any verdict. So just
 // one erasure at a time makes that call, and the others sleep.
+part proofs/rewrites
+
 import semaphore
 import server/saved_state
 import ./state { database }
 
 // Rewrites are numbered from 1, in the order that they begin.
 pub type Ledger { last_begun: Int = 0, last_finished: Int = 0 }
+  // It never shows a rewrite that has yet to begin, which a new erasure would take for its own.
+  claim @last_finished <= @last_begun
+  claim every method except [finish] { @last_finished == old @last_finished }
 
 pub fn Ledger.new() -> Ledger { Ledger {} }
 
@@ -25,6 +30,7 @@ fn Ledger.begin(edit self) -> Int {
 }
 
 fn Ledger.finish(edit self, number: Int) {
+  require number <= @last_begun
   claim @last_finished == number and @last_begun == old @last_begun
 
   @last_finished = number
