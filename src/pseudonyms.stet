@@ -9,6 +9,8 @@ pub type Pseudonymizer { key: keys.Key }
 pub fn Pseudonymizer.new(key: keys.Key) -> Pseudonymizer { Pseudonymizer { key } }
 
 fn Pseudonymizer.sign(self, message: keys.Message) -> List<u8> {
+  claim if succeeds { result.size >= 32 }
+
   match Keys.sign(@key, message) {
     :ok(mac) => mac
     :refused => panic("the key is long enough, and has no other job")
