@@ -1,17 +1,7 @@
 # Notes
 
 ## Open questions
-SPEC.md is a brief, so these were decided without the owner.
-- **What is the retention policy?** It's set by flags. By default a sender waits 5 minutes, has 2 days to retry, and is then remembered for 30 days.
-- **Does further mail renew a relationship?** No, or a regular correspondent would never expire. So each is deferred again once in every retention period, unless its network is trusted.
-- **What if a verdict can't be saved,** as when the disk or memory is full? The mail is accepted, since a retry couldn't be recognized.
-- **Which protocol do the mail servers speak?** None is given, so it has its own (README.md). Each mail server needs a small adapter, and a clock that's right to within a minute.
-- **Should an erasure also hold against late copies of earlier mail?** It doesn't. A `CHECK` that arrives after it makes a new hashed record, even if it's a copy that was delayed by less than the tolerance. To stop that, the server would have to remember whom it had erased for twice the tolerance, and couldn't greylist their new mail meanwhile. To be sure today, close the mailbox, wait twice the tolerance, and then erase.
-- **Should a late copy of an `ERASE` be ignored?** It's carried out again, so a sender who was deferred since the first one has to wait again. Ignoring it would spare that sender, but `ERASED` could then be given while records remain.
-- **Should an erasure reach other people's records?** It removes those that have the address as their sender. If it looks like a bounce address, that includes the records of every address that counts as the same sender, and they all have to wait again. Otherwise a hash of the address would stay.
-- **How far should the clocks be trusted?** Fully, since nothing is kept to check them by. If they were all an hour fast and are put right, a sender who was deferred then waits an hour longer, and a record is kept an hour longer. If the server's clock is wrong by more than a record's lifetime, either way and even briefly, the record is removed. If it's set back by the delay or more, copies of an erased attempt and its retry can count again. Saving the latest time would stop that, but one fast clock would then stop all greylisting until that date.
-- **Should one network be able to fill the memory?** It can, since a quota could defer proper retries. Unfamiliar mail is then let through, with a line in the log for each message, until records expire.
-- **Should BATV be understood with its tag last,** as in `prvs=ann=TAG@`? It's only understood with its tag first.
+None.
 
 ## Rules that must always hold
 1. Mail from an unfamiliar sender on an untrusted network is deferred, if that can be saved.
@@ -26,6 +16,16 @@ SPEC.md is a brief, so these were decided without the owner.
 10. `ERASED` is only given once the address's records have left the files.
 
 ## Other rules
+- The policy is set by flags. By default a sender waits 5 minutes, has 2 days to retry, and is then remembered for 30 days.
+- Further mail renews nothing. So a regular correspondent is deferred again once in every retention period, unless its network is trusted.
+- Mail whose verdict can't be saved, as when the disk or memory is full, is accepted.
+- The protocol is the server's own (README.md). Each mail server needs a small adapter, and a clock that's right to within the tolerance.
+- Nothing remembers who was erased. So a `CHECK` that arrives after an erasure may make a new record, even if it's a late copy of an earlier one.
+- A late copy of an `ERASE` is carried out again, so a sender who was deferred since the first one has to wait again.
+- An erasure reaches every record whose sender counts as that address. If it looks like a bounce address, that includes other addresses' records, and those senders have to wait again.
+- The clocks are trusted. If they were all an hour fast and are put right, a sender who was deferred then waits an hour longer, and a record is kept an hour longer. If the server's clock is wrong by more than a record's lifetime, either way and even briefly, the record is removed. If it's set back by the delay or more, copies of an erased attempt and its retry can count again.
+- A network has no quota, so one can fill the memory. Unfamiliar mail is then let through, with a line in the log for each message, until records expire.
+- BATV is only understood with its tag first.
 - Case, Unicode form, quotes, a `+tag`, a final dot, and BATV or SRS wrapping don't make an address a different one. Aliases do, so each has to be erased separately. So do ß for ss, Turkish ı for i, and in a domain ς for σ.
 - Brackets and white space are only taken off the address as it was sent, before those rules apply. So any inside its quotes or its wrapping stay.
 - A record that an earlier version saved with brackets or white space around an address can't be matched or erased by that address, and is left to expire.

@@ -50,6 +50,7 @@ A request is one datagram of up to 8,192 bytes, and its fields are separated by 
 - White space at either end of an address, as Unicode defines it, and pairs of `<>` around the whole of it are ignored. The signature still covers them. A tab always ends a field, so replace any in or beside an address with a space.
 - SENDER is empty, or `<>`, for a bounce. A RECIPIENT or an ADDRESS with nothing left gets `ERROR malformed`.
 - A lone bracket stays, and so do spaces and brackets within an address. So `Eva <eva@example.ch>` isn't understood: it counts as another address, and its erasure gets `ERASED` but leaves Eva's records.
+- BATV is only understood with its tag first, as in `prvs=TAG=ann@example.ch`. So `prvs=ann=TAG@example.ch` isn't taken for Ann's address, by a retry or by an erasure.
 
 The reply is the request's signature, a tab, one of these and a newline:
 
@@ -64,6 +65,8 @@ The reply is the request's signature, a tab, one of these and a newline:
 | `ERROR` `unsaved` | The erasure didn't finish, so ask again |
 
 A mail server that gets an error or no reply should accept the mail.
+
+Nothing remembers who was erased, so a late copy of a `CHECK` may make a new record after `ERASED`. **To be sure that someone is forgotten,** close the mailbox, wait twice the tolerance (two minutes by default), and then erase.
 
 ## What's proved
 The proofs take the libraries on trust: the store's tables, indexes and saving, and the HMAC. They're about calls that don't panic, and times within 5,000 years of 1970.
