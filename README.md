@@ -90,14 +90,14 @@ The proofs take the libraries on trust: the store's tables, indexes and saving, 
 **Erasure:**
 - It looks for the hashes of the same spellings that a `CHECK` saves for that address, as a recipient and as a sender, and it removes no other records.
 - `ERASED` comes only after a saved batch has left none of them, and a rewrite of the files has then succeeded: its own, or one that the server's ledger of rewrites shows. A `CHECK` that overlaps the erasure, or a late copy of one, may make a new record.
-- A rewrite is numbered before it begins, and only entered in the ledger once it has succeeded. From the server's start, and in whatever order erasures take those steps, the ledger only shows an erasure a rewrite that began after its removal.
+- A rewrite is numbered before it begins, and only entered in the ledger once it has succeeded. From the server's start, and in whatever order erasures take those steps, the ledger only lets an erasure rely on a rewrite that began after its removal.
 - A stale erasure removes nothing, and a fresh one is only refused if it can't be finished.
 
 **Signatures:**
 - A datagram gets a reply, a verdict or an erasure only if its first field is the HMAC, under REQUEST_KEY, of all that follows the first tab, apart from a final newline. What's carried out is what was read from those bytes, and the reply is worded from what came of it.
 
 **Keys:**
-- The server doesn't open its data or listen until REQUEST_KEY has rejected a signature that PSEUDONYM_KEY made, so the two aren't one secret. Records are hashed with PSEUDONYM_KEY.
+- The server doesn't open its data or listen until REQUEST_KEY has rejected a signature that PSEUDONYM_KEY made, so the two aren't one secret.
 
 **Addresses:**
 - A sender with no bounce word and no word of 16 hex digits has the same spelling as its mailbox, so it isn't merged with others. Every sender keeps its mailbox's domain.
@@ -108,7 +108,7 @@ The proofs take the libraries on trust: the store's tables, indexes and saving, 
 - Trust with a `--trust-after` of over 20. That's counted in a faster way, which tells networks apart by 64 bits of their hashes.
 - Overlapping erasures in the running server. The proofs cover each erasure's steps, and every order of those steps on one ledger, but take it that the server's tasks share that ledger a step at a time. That erasures don't hold verdicts up is tested by slow/erasures.py, which has to be run by hand.
 - That a sweep runs every minute, and that verdicts and sweeps are given the machine's time.
-- That different secrets are accepted, and the exit code and message when they aren't different.
+- That records are hashed with PSEUDONYM_KEY, that two different secrets are accepted, and the exit code and message for one.
 - That no address or key reaches the disk or the log, that the files are private, and that an erased or expired record's hash leaves them.
 - Restarts, crashes, power failures, a full disk, full memory and requests that overlap.
 

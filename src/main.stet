@@ -30,8 +30,8 @@ claim before State.remove_expired(_, _, policy, _) {
   any cli.read<Options>(_) returned options { policy == options.policy() }
 }
 
-// Records are hashed with PSEUDONYM_KEY. The server doesn't open its data or listen until it knows
-// that the mail servers' key isn't that secret.
+// The pseudonymizer is given PSEUDONYM_KEY. The server doesn't open its data or listen until it
+// knows that the mail servers' key isn't that secret.
 claim before Pseudonymizer.new(key) { is_pseudonym_key(key) }
 claim before saved_state.Database.open_in(_) { keys_were_told_apart() }
 claim before net.listen_udp(_) { keys_were_told_apart() }

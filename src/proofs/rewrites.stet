@@ -32,8 +32,7 @@ pub fn shared_rewrite_began_later(earlier: [Step], later: [Step]) -> Bool {
   (needed, begun_earlier) = (ledger.next_number(), numbers.size)
   var has_later_one_succeeded = false
   for step in later {
-    // Every earlier rewrite has too low a number, so only a later one can bring the ledger up to
-    // it.
+    // Every earlier rewrite has too low a number, so only a later one can reach `needed`.
     invariant every rewrite in 0..begun_earlier { numbers[rewrite] < needed }
     invariant has_later_one_succeeded or ledger.last_finished < needed
 
