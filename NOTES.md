@@ -1,26 +1,30 @@
 # Notes
 
 ## Open questions
-None.
+1. What is an exemption's lifetime, for the rules on wrong clocks? It's taken to be how long the exemption lasts, and not the retention. Otherwise a ten-minute exemption from clocks that were a week fast would last a week, and couldn't be withdrawn. Twice the tolerance is added, since right clocks may date a `CHECK` that long before an exemption.
+2. Does raising the retention lengthen an exemption that the old retention cut short? It's taken not to, so that none outlasts the end that was first confirmed for it. That's an exception to a changed policy applying to saved records.
 
 ## Rules that must always hold
-1. Mail from an unfamiliar sender on an untrusted network is deferred, if that can be saved.
+1. Mail from an unfamiliar sender on an untrusted network is deferred, if that can be saved and no exemption covers it.
 2. Retrying early never restarts the waiting period.
 3. A proper retry within the allowed window is accepted, even from another server of the same pool, with a changed bounce address, or after a crash.
 4. A duplicated datagram never earns trust, however late it arrives.
 5. Everything that's remembered, including a network's trust, is forgotten when the retention policy says.
 6. Once a recipient's records are erased, their address appears nowhere in the saved state.
-7. Only the provider's own machines can ask for a verdict or an erasure.
-8. Brackets or white space around an address never change a verdict, or what an erasure removes.
+7. Only the provider's own machines can ask for a verdict, an exemption or an erasure.
+8. Brackets or white space around an address never change a verdict, what an exemption covers, or what an erasure removes.
 9. The server never runs with one secret for both keys.
 10. `ERASED` is only given once the address's records have left the files.
+11. The latest request for an exemption decides, in whatever order and however often requests arrive, unless an erasure comes between them.
+12. Mail that's accepted as exempt leaves no trace, and never earns trust.
+13. No exemption outlasts the retention, or the erasure of an address that it names.
 
 ## Other rules
 - The policy is set by flags. By default a sender waits 5 minutes, has 2 days to retry, and is then remembered for 30 days.
 - Further mail renews nothing. So a regular correspondent is deferred again once in every retention period, unless its network is trusted.
 - Mail whose verdict can't be saved, as when the disk or memory is full, is accepted.
 - The protocol is the server's own (README.md). Each mail server needs a small adapter, and a clock that's right to within the tolerance.
-- Nothing remembers who was erased. So a `CHECK` that arrives after an erasure may make a new record, even if it's a late copy of an earlier one.
+- Nothing remembers who was erased. So a `CHECK` that arrives after an erasure may make a new record, even if it's a late copy of an earlier one, and a late copy of an `EXEMPT` may be carried out again.
 - A late copy of an `ERASE` is carried out again, so a sender who was deferred since the first one has to wait again.
 - An erasure reaches every record whose sender counts as that address. If it looks like a bounce address, that includes other addresses' records, and those senders have to wait again.
 - The clocks are trusted. If they were all an hour fast and are put right, a sender who was deferred then waits an hour longer, and a record is kept an hour longer. If the server's clock is wrong by more than a record's lifetime, either way and even briefly, the record is removed. If it's set back by the delay or more, copies of an erased attempt and its retry can count again.
@@ -36,9 +40,14 @@ None.
 - Erasures that overlap share rewrites of the files, and verdicts go on meanwhile. But if more are waiting than the server has workers, which is usually at least 512, new requests wait for a rewrite to end.
 - A rewrite needs room for a second copy of the files. On a full disk an erasure gets `ERROR unsaved`, and expired records stay in the files.
 - An expired record stops counting at once. A sweep for it begins within the tolerance and a minute, and it leaves the files within an hour of being removed. A backlog of a million takes a minute or two to sweep. Nothing is removed while the server is stopped.
-- If the clock is set back by up to a minute, a `CHECK` goes by the old time until the clock has caught up. So with a short tolerance, it may get `ERROR stale` meanwhile.
+- If the clock is set back by up to a minute, a `CHECK` or an `EXEMPT` goes by the old time until the clock has caught up. So with a short tolerance, it may get `ERROR stale` meanwhile.
 - The data folder and its files are created private to the server's user, whatever the umask.
 - Backups and freed disk blocks are beyond an erasure's reach, so don't back the data up, and encrypt the disk.
-- A changed policy applies to the records that are already saved.
-- A record that's dated further ahead than its lifetime, by clocks that were wrong, counts as expired.
-- The server won't start with a new PSEUDONYM_KEY while it has records. To change the key, delete the data folder.
+- A changed policy applies to the records that are already saved, but a longer retention doesn't lengthen an exemption.
+- A record that's dated further ahead than its lifetime, by clocks that were wrong, counts as expired. For an exemption that's its length and twice the tolerance, and a new request then replaces it. One that's dated less far ahead still decides against requests with an earlier TIME.
+- The server won't start with a new PSEUDONYM_KEY while it has records or exemptions. To change the key, delete the data folder.
+- An exemption is a record, and is swept and erased like one. One that has ended or was withdrawn is kept for the tolerance, so that no late copy of an earlier request can undo that. A copy still could if the tolerance were then raised, or the clock set back.
+- An exemption's SENDER or RECIPIENT is cut at its last `@`, as an address is. It's `@DOMAIN` if nothing comes before that, `NAME@` if nothing comes after it, and otherwise an address.
+- A domain's labels are counted and compared once it has its usual spelling, so a final dot isn't an empty label. A domain that isn't a valid host name keeps its Unicode form, so it doesn't lie under one that's spelled with `xn--`.
+- An exemption for a sender that looks like a bounce address covers every address that counts as that sender, and an erasure of any of them removes it.
+- An exemption for a client is for the network or pool that it's in when the request comes, and doesn't follow it if the pools are changed.
