@@ -1,0 +1,40 @@
+// The rules for one exemption: how long it lasts, and which of the requests for it decides.
+//
+// Like an attempt, a request is dated by the time in it, and never by when its datagram arrives.
+import ./policy { Policy }
+
+// All that's remembered of the request that decides. A withdrawal has a length of 0.
+pub data Exemption { since: Moment, length: Duration }
+
+// The length is cut to the retention now as well as later, so that a longer retention can't take an
+// exemption past the end that was confirmed.
+pub fn Exemption.new(since: Moment, length: Duration, policy: Policy) -> Exemption {
+  Exemption { since, length: min(length, policy.retention) }
+}
+
+fn Exemption.lifetime(self, policy: Policy) -> Duration { min(@length, policy.retention) }
+
+pub fn Exemption.end(self, policy: Policy) -> Moment { @since + @lifetime(policy) }
+
+// Like any record, one that's dated further ahead than its lifetime comes from clocks that have
+// since been put right. But a lifetime may be short, and two requests that are fresh together may
+// be dated twice the tolerance apart.
+fn Exemption.is_misdated(self, at: Moment, policy: Policy) -> Bool {
+  @since - @lifetime(policy) > at + policy.tolerance + policy.tolerance
+}
+
+// Whether this is in force for an attempt that was made at `at`, which may be before `since`.
+pub fn Exemption.is_live(self, at: Moment, policy: Policy) -> Bool {
+  @length > 0s and at < @end(policy) and not @is_misdated(at, policy)
+}
+
+// Returns the one that decides from now on.
+pub fn deciding(saved: Exemption?, requested: Exemption, policy: Policy) -> Exemption {
+  rival = saved else return requested
+  if rival.is_misdated(requested.since, policy) { return requested }
+  if rival.since == requested.since {
+    return if rival.length < requested.length { rival } else { requested }
+  }
+
+  if rival.since > requested.since { rival } else { requested }
+}
