@@ -58,11 +58,13 @@ spec fn keys_were_told_apart() -> Bool {
   }
 }
 
-// A verdict or an erasure can only be reached through the signature check.
+// A verdict, an exemption or an erasure can only be reached through the signature check.
 claim never uses State.attempt except [Service.check_attempt]
+claim never uses State.exempt except [Service.exempt]
 claim never uses State.remove_person except [forgetting.erase]
 claim never uses forgetting.erase except [Service.erase]
 claim never uses Service.check_attempt except [Service.respond]
+claim never uses Service.exempt except [Service.respond]
 claim never uses Service.erase except [Service.respond]
 
 // Nothing else can say that the files have been rewritten.

@@ -830,3 +830,121 @@ test "a mistake in the pools is refused" {
     expect exit_code_with() == 2 and since.was_logged("pools")
   })
 }
+
+fn unix_time() -> Int { checkpoint().at / 1000 }
+
+// Moves the clock on to this Unix time, unless it's there already.
+fn move_clock_to(time: Int) {
+  if time > unix_time() { move_clock(Duration.from_ms(time * 1000 - checkpoint().at)) }
+}
+
+// Spaces in `fields` stand for tabs.
+fn exemption(fields: Str, at: Int) -> Text { sign("{at}\tEXEMPT\t{fields.replace(" ", "\t")}") }
+
+fn exempt(fields: Str, at: Int) -> Text {
+  move_clock_to(at)
+  send(exemption(fields, at), "operator")
+}
+
+fn exemption_count() -> Size { stored_rows("exemptions").size }
+
+test "requests whose fields mean the same are about one exemption, and no others are" {
+  with_server(() => {
+    t = unix_time()
+    for i, (one, same) in [
+      ("* * ann@example.ch", "* <*> <Ann+x@Example.ch.>"),
+      ("* ann@example.ch *", "* prvs=0001aaaaaa=ann@example.ch *"),
+      ("* return-1@far.test *", "* return-2@far.test *"),
+      ("*  *", "* <> *"),
+      ("192.0.2.1 * *", "::ffff:192.0.2.200 * *"),
+      ("203.0.113.5 * *", "2001:db8:b16::25 * *"),
+      ("* * @zürich.ch", "* * @XN--zrich-kva.ch."),
+      ("* * @ann", "* * @Ann"),
+      ("* * ann@", "* * ANN+x@"),
+      ("* * ann@.", "* * Ann@."),
+    ] {
+      expect exempt("{one} {100 + i}", t) == "EXEMPTED {t + 100 + i}"
+      expect exempt("{same} 600", t) == "EXEMPTED {t + 100 + i}"
+      expect exemption_count() == i + 1
+    }
+  })
+}
+
+test "of the requests for an exemption that arrive together, the latest decides" {
+  with_server(() => {
+    t = unix_time()
+    requests = [(t + 1, 900), (t + 2, 200), (t + 2, 100), (t, 0)]
+    _ = simulate(only: [], () => tasks.map_index(4, i => {
+      send(exemption("* * ann@example.ch {requests[i].1}", requests[i].0), "operator-{i}")
+    }))
+
+    expect exempt("* * ann@example.ch 600", t) == "EXEMPTED {t + 102}"
+  })
+}
+
+test "an exemption that can't be read gets an error" {
+  with_server(() => {
+    for fields in [
+      "* *@bank.test * 60",
+      "* bank.test * 60",
+      "* noreply@ * 60",
+      "* @bank..test * 60",
+      "* * @ 60",
+      "* * <> 60",
+      "192.0.2.0/24 * * 60",
+      "<*> * * 60",
+      " * * 60",
+      "* * * -1",
+      "* * * +1",
+      "* * * 1.5",
+      "* * * 1000000000",
+      "* * * 0000000001",
+      "* * * ",
+      "* * *",
+      "* * * 60 60",
+    ] {
+      expect exempt(fields, unix_time()) == "ERROR malformed"
+    }
+
+    expect exemption_count() == 0
+  })
+}
+
+test "neither an exemption nor its copy is confirmed until it's on the disk" {
+  with_server(() => {
+    t = unix_time()
+    set_disk_fault(:slow(20s))
+    for sender in ["first", "second"] {
+      expect send(exemption("* * * 600", t), sender) == "no reply"
+    }
+
+    for sender in ["first", "second"] {
+      expect write_bytes(sender, "", 1m).bytes().ends_with("\tEXEMPTED\t{t + 600}\n")
+    }
+  })
+}
+
+test "an exemption's addresses, names, domains and networks are never written" {
+  with_server(() => {
+    (t, since) = (unix_time(), checkpoint())
+    expect exempt("* @bank.test ann@example.ch 600", t) == "EXEMPTED {t + 600}"
+    expect exempt("192.0.2.1 bo@far.test postmaster@ 600", t) == "EXEMPTED {t + 600}"
+    set_disk_fault(each(:error, :full))
+    expect exempt("192.0.2.1 @bank.test postmaster@ 600", t) == "ERROR unsaved"
+    expect since.was_logged("can't save an exemption")
+    for text in ["192.0.2", "bank.test", "far.test", "example.ch", "postmaster"] {
+      expect count_writes_containing(text) == 0 and since.places_reached(text).is_empty()
+    }
+  })
+}
+
+test "the server won't start with a key that can't find its exemptions" {
+  with_server(() => {
+    t = unix_time()
+    expect exempt("* @bank.test ann@example.ch 600", t) == "EXEMPTED {t + 600}"
+    send_sigterm()
+    since = checkpoint()
+    expect exit_code_with(variables: "PSEUDONYM_KEY={"q".repeat(32)}") == 2
+    expect since.was_logged("isn't the key")
+  })
+}

@@ -5,20 +5,34 @@ import codec
 import keys
 import ./addresses
 import ./greylist { Verdict }
+import ./patterns { Pattern }
 
 pub const max_datagram_size = 8_192
+const max_seconds_digits = 9
 
 // A datagram whose signature is right. The reply repeats the signature, which matches it to its
 // request, and which nobody can guess who hasn't seen that request.
 pub type Envelope { pub readonly signature: Text, body: List<u8> }
 
 pub data Attempt { client: addr.Addr, sender: Text, recipient: Text }
-pub type Command = check(Attempt) | erase(address: Text)
+
+// The mail that an exemption is for. With no client, it's for any.
+pub data Selection { client: addr.Addr?, sender: Pattern, recipient: Pattern }
+
+pub type Command = check(Attempt) | exempt(Selection, length: Duration) | erase(address: Text)
 
 // `at` is when the client first made the request, which stays the same if it's sent again.
 pub data Request { at: Moment, command: Command }
 
-pub type Reply = verdict(Verdict) | accepted_unsaved | erased | not_erased | malformed | stale
+pub type Reply =
+  | verdict(Verdict)
+  | accepted_unsaved
+  | exempted(end: Moment)
+  | not_exempted
+  | erased
+  | not_erased
+  | malformed
+  | stale
 
 // Whether this envelope is the whole of the datagram, and its signature has been found to be the
 // HMAC of its body under this key.
@@ -52,8 +66,20 @@ fn parse_command(text: Str) -> Command? {
   match text.split('\t').list() {
     ["CHECK", client, sender, recipient] if not addresses.bare(recipient).is_empty() =>
       :check(Attempt { client: try addr.parse(client), sender, recipient })
+    ["EXEMPT", client, sender, recipient, seconds] if seconds.size <= max_seconds_digits => :exempt(
+      try parse_selection(client, sender, recipient),
+      Duration.from_seconds(try seconds.parse_digits(10)),
+    )
     ["ERASE", address] if not addresses.bare(address).is_empty() => :erase(address)
     else => none
+  }
+}
+
+fn parse_selection(client: Str, sender: Str, recipient: Str) -> Selection? {
+  Selection {
+    client: if client == "*" { none } else { try addr.parse(client) },
+    sender: try patterns.parse_sender(sender),
+    recipient: try patterns.parse_recipient(recipient),
   }
 }
 
@@ -64,8 +90,9 @@ pub fn Reply.to_datagram(self, signature: Str) -> Text {
     :verdict(:known) => "ACCEPT\tknown"
     :verdict(:trusted) => "ACCEPT\ttrusted"
     :accepted_unsaved => "ACCEPT\tunsaved"
+    :exempted(end) => "EXEMPTED\t{end.seconds()}"
     :erased => "ERASED"
-    :not_erased => "ERROR\tunsaved"
+    :not_exempted | :not_erased => "ERROR\tunsaved"
     :malformed => "ERROR\tmalformed"
     :stale => "ERROR\tstale"
   }

@@ -4,6 +4,9 @@ import keys
 
 pub type Pseudonym = [u8; 16]
 
+// Stands for an exemption's `*`, which names nobody.
+pub const anything: Pseudonym = [0; 16]
+
 pub type Pseudonymizer { key: keys.Key }
 
 pub fn Pseudonymizer.new(key: keys.Key) -> Pseudonymizer { Pseudonymizer { key } }
@@ -35,6 +38,11 @@ pub fn Pseudonymizer.shares_secret_with(self, other: keys.Key) -> Bool {
 pub fn Pseudonymizer.of_address(self, address: Str) -> Pseudonym { @hash("address {address}") }
 
 pub fn Pseudonymizer.of_network(self, name: Str) -> Pseudonym { @hash("network {name}") }
+
+// These differ from any address's hash, so erasing @example.ch or postmaster@ can't reach them.
+pub fn Pseudonymizer.of_domain(self, domain: Str) -> Pseudonym { @hash("domain {domain}") }
+
+pub fn Pseudonymizer.of_name(self, name: Str) -> Pseudonym { @hash("name {name}") }
 
 // Tells one key from another, and reveals nothing about either.
 pub fn Pseudonymizer.fingerprint(self) -> Pseudonym { @hash("fingerprint") }

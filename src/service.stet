@@ -7,13 +7,15 @@ import ./addresses
 import ./forgetting
 import ./greylist { Verdict }
 import ./networks { Networks }
+import ./patterns { Pattern }
 import ./policy { Policy }
-import ./protocol { Attempt, Envelope, Reply, Request }
+import ./protocol { Attempt, Envelope, Reply, Request, Selection }
 import ./pseudonyms { Pseudonym, Pseudonymizer }
-import ./state { Person, Relationship, State, database }
+import ./state { Person, Relationship, Scope, State, database }
 
-// How long a verdict may wait for its turn to be saved. A sync that has begun isn't cut short.
-const verdict_time_limit = 5s
+// How long a verdict or an exemption may wait for its turn to be saved. A sync that has begun isn't
+// cut short.
+const save_time_limit = 5s
 
 pub data Service {
   policy: Policy,
@@ -39,6 +41,10 @@ pub fn Service.respond(self, datagram: [u8]) -> Text? {
     @was_signed(datagram, Request { at, command: :check(attempt) })
   }
 
+  claim before Service.exempt(_, selection, length, at) {
+    @was_signed(datagram, Request { at, command: :exempt(selection, length) })
+  }
+
   claim before Service.erase(_, address, at) {
     @was_signed(datagram, Request { at, command: :erase(address) })
   }
@@ -53,6 +59,7 @@ pub fn Service.respond(self, datagram: [u8]) -> Text? {
   claim if succeeds and result is some(text) { Reply.to_datagram returned text }
   claim before Reply.to_datagram(worded, _) {
     Service.check_attempt returned worded
+      or Service.exempt returned worded
       or Service.erase returned worded
       or (worded is :malformed and Envelope.request returned none)
   }
@@ -60,6 +67,7 @@ pub fn Service.respond(self, datagram: [u8]) -> Text? {
   envelope = try protocol.open_envelope(datagram, @request_key)
   reply: Reply = match envelope.request() {
     some(Request { at, command: :check(attempt) }) => @check_attempt(attempt, at)
+    some(Request { at, command: :exempt(selection, length) }) => @exempt(selection, length, at)
     some(Request { at, command: :erase(address) }) => @erase(address, at)
     none => :malformed
   }
@@ -97,7 +105,7 @@ fn Service.check_attempt(self, attempt: Attempt, at: Moment) -> Reply {
         and State.attempt returned some(verdict)
       :stale => State.attempt returned none
       :accepted_unsaved => saved_state.Database.change failed _
-      :erased | :not_erased | :malformed => false
+      :exempted(_) | :not_exempted | :erased | :not_erased | :malformed => false
     }
   }
 
@@ -108,7 +116,7 @@ fn Service.check_attempt(self, attempt: Attempt, at: Moment) -> Reply {
   }
 
   // A shutdown waits for this, so that it isn't taken for a failure of the disk.
-  verdict = tasks.uncanceled(verdict_time_limit, () => {
+  verdict = tasks.uncanceled(save_time_limit, () => {
     database.change(
       rules.no_caller(),
       (state, tx) => state.attempt(relationship, at, tx.now, @policy),
@@ -120,6 +128,38 @@ fn Service.check_attempt(self, attempt: Attempt, at: Moment) -> Reply {
   }
 
   :verdict(verdict else return :stale)
+}
+
+fn Service.exempt(self, selection: Selection, length: Duration, at: Moment) -> Reply {
+  scope = Scope {
+    network: match selection.client {
+      some(client) => @pseudonyms.of_network(@networks.name_of(client))
+      none => pseudonyms.anything
+    },
+    sender: @pseudonym_of(selection.sender),
+    recipient: @pseudonym_of(selection.recipient),
+  }
+
+  end = tasks.uncanceled(save_time_limit, () => {
+    database.change(
+      rules.no_caller(),
+      (state, tx) => state.exempt(scope, at, length, tx.now, @policy),
+    )
+  }) catch e {
+    Log.line("can't save an exemption: {e}")
+    return :not_exempted
+  }
+
+  :exempted(end else return :stale)
+}
+
+fn Service.pseudonym_of(self, pattern: Pattern) -> Pseudonym {
+  match pattern {
+    :anything => pseudonyms.anything
+    :address(address) => @pseudonyms.of_address(address)
+    :domain(domain) => @pseudonyms.of_domain(domain)
+    :name(name) => @pseudonyms.of_name(name)
+  }
 }
 
 fn Service.erase(self, address: Str, at: Moment) -> Reply {

@@ -1,8 +1,9 @@
-// The saved state, which has one record for each relationship.
+// The saved state, which has one record for each relationship, and one for each exemption.
 part proofs/state
 
 import server/saved_state
 import server/store
+import ./exemptions { Exemption }
 import ./greylist { Record, Stage, Verdict }
 import ./policy { Policy }
 import ./pseudonyms { Pseudonym }
@@ -13,6 +14,11 @@ const max_walked_retries = 20
 
 pub data Relationship { network: Pseudonym, sender: Pseudonym, recipient: Pseudonym }
 pub Relationship is Ordered
+
+// What an exemption is saved under. Each field is the hash of what it matches, or else
+// `pseudonyms.anything`.
+pub data Scope { network: Pseudonym, sender: Pseudonym, recipient: Pseudonym }
+pub Scope is Ordered
 
 // What one address is saved as on each side of a relationship. The two differ if the address looks
 // like a bounce address.
@@ -47,6 +53,7 @@ RecordIndexes is store.Indexes<Relationship, Record> {
 pub type State {
   key_fingerprint: Pseudonym? = none,
   records: store.Table<Relationship, Record, store.InMemory, RecordIndexes> = store.Table(),
+  exemptions: store.Table<Scope, Exemption> = store.Table(),
 }
 
 pub State is store.Tables
@@ -59,7 +66,7 @@ pub const database = saved_state.Database<State>.new()
 
 // Returns false if there are records that were made with another key, which an erasure would miss.
 pub fn State.adopt_key(edit self, fingerprint: Pseudonym) -> Bool {
-  if @records.size() == 0 { @key_fingerprint = fingerprint }
+  if @records.size() == 0 and @exemptions.size() == 0 { @key_fingerprint = fingerprint }
   @key_fingerprint == fingerprint
 }
 
@@ -169,6 +176,23 @@ pub fn State.attempt(
   verdict = greylist.judge(@records.get(relationship), is_trusted, at, policy)
   if verdict.new_record(at) is some(record) { @records.put(relationship, record) }
   verdict
+}
+
+// Takes a request for an exemption that was made at `at`, and returns the end of the one that
+// decides. Returns none if the request is stale.
+pub fn State.exempt(
+  edit self,
+  scope: Scope,
+  at: Moment,
+  length: Duration,
+  now: Moment,
+  policy: Policy,
+) -> Moment? {
+  if not policy.is_fresh(at, now) { return none }
+  saved = @exemptions.get(scope)
+  deciding = exemptions.deciding(saved, Exemption(at, length, policy), policy)
+  if saved != deciding { @exemptions.put(scope, deciding) }
+  deciding.end(policy)
 }
 
 // Removes up to `limit` expired records, and returns how many. A record outlasts its lifetime by
