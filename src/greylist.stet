@@ -16,6 +16,7 @@ pub type Verdict =
   | proper_retry
   | known
   | trusted
+  | exempt
 
 pub fn Stage.lifetime(self, policy: Policy) -> Duration {
   match self {
@@ -84,12 +85,15 @@ pub fn judge(record: Record?, is_trusted: Bool, at: Moment, policy: Policy) -> V
   if is_trusted { :trusted } else { :first_attempt(policy.delay) }
 }
 
+// Whether the sender is told to try later, which is all that an exemption may change.
+pub fn Verdict.is_deferral(self) -> Bool { self is :first_attempt(_) | :early_retry(_) }
+
 // Returns the record that replaces the old one, or none if this verdict leaves it as it is.
 pub fn Verdict.new_record(self, at: Moment) -> Record? {
   match self {
     :first_attempt(_) => Record { stage: :waiting, since: at }
     :proper_retry => Record { stage: :passed, since: at }
-    :early_retry(_) | :known | :trusted => none
+    :early_retry(_) | :known | :trusted | :exempt => none
   }
 }
 
@@ -97,7 +101,7 @@ pub fn Verdict.new_record(self, at: Moment) -> Record? {
 pub spec fn Verdict.wait(self) -> Duration? {
   match self {
     :first_attempt(wait) | :early_retry(wait) => wait
-    :proper_retry | :known | :trusted => none
+    :proper_retry | :known | :trusted | :exempt => none
   }
 }
 

@@ -948,3 +948,154 @@ test "the server won't start with a key that can't find its exemptions" {
     expect since.was_logged("isn't the key")
   })
 }
+
+test "mail for an exempt recipient is accepted until the end, even after a crash" {
+  with_server(() => {
+    t = unix_time()
+    expect exempt("* * ann@example.ch 600", t) == "EXEMPTED {t + 600}"
+    if each(false, true) { kill() } else { power_loss() }
+    start([])
+    move_clock_to(t + 599)
+    expect ask(to: "<Ann+x@Example.ch>") == "ACCEPT exempt"
+    expect ask(to: "urs@example.ch") == "DEFER 300"
+    move_clock_to(t + 600)
+    expect ask() == "DEFER 300"
+  })
+}
+
+test "an exemption lets a waiting sender in, and its proper retry still counts" {
+  with_server(() => {
+    t = unix_time()
+    expect ask(from: "bounces+71@em.bank.test") == "DEFER 300"
+    expect exempt("192.0.2.200 @Bank.test ann@example.ch 900", t + 10) == "EXEMPTED {t + 910}"
+    move_clock_to(t + 20)
+    expect ask(from: "bounces+71@em.bank.test") == "ACCEPT exempt"
+    expect ask(from: "x@notbank.test") == "DEFER 300"
+    expect ask(client: "192.0.3.1", from: "x@bank.test") == "DEFER 300"
+    expect ask(from: "x@bank.test", to: "urs@example.ch") == "DEFER 300"
+    move_clock_to(t + 300)
+    expect ask(from: "bounces+71@em.bank.test") == "ACCEPT retried"
+  })
+}
+
+test "postmaster can be exempt at every domain, and that mail earns no trust" {
+  with_server(() => {
+    t = unix_time()
+    expect exempt("* * postmaster@ 999999999", t) == "EXEMPTED {t + 2_592_000}"
+    for to in ["POSTMASTER@other.test", "postmaster"] { expect ask(to: to) == "ACCEPT exempt" }
+    for time in [t, t + 300] {
+      move_clock_to(time)
+      for i in 0..5 {
+        expect ask(from: "sender{i}@far.test", to: "postmaster@example.ch") == "ACCEPT exempt"
+      }
+    }
+
+    expect record_count() == 0 and not files_have_pseudonym("postmaster@example.ch")
+    expect ask() == "DEFER 300"
+    expect ask(from: "postmaster@far.test", to: "ann@postmaster") == "DEFER 300"
+  })
+}
+
+test "a known sender and a trusted network get their usual verdicts under an exemption" {
+  with_server("--trust-after 1", () => {
+    pass(["bo@far.test"])
+    t = unix_time()
+    expect exempt("* * * 600", t) == "EXEMPTED {t + 600}"
+    expect ask() == "ACCEPT known" and ask(from: "new@far.test") == "ACCEPT trusted"
+    expect ask(client: "192.0.3.1") == "ACCEPT exempt"
+  })
+}
+
+test "an exemption covers just the mail that matches all three of its fields" {
+  clients = [("*", true), ("198.18.0.1", true), ("192.0.2.1", false)]
+  senders = [
+    ("*", true),
+    ("return-2@em.bank.test", true),
+    ("@bank.test", true),
+    ("<>", false),
+    ("@x.em.bank.test", false),
+    ("@xn--zrich-kva.ch", false),
+  ]
+  recipients = [
+    ("*", true),
+    ("return-1@zürich.ch", true),
+    ("@ZÜRICH.ch", true),
+    ("return-1@", true),
+    ("return-2@zürich.ch", false),
+    ("return-2@", false),
+    ("@bank.test", false),
+  ]
+  with_server(() => {
+    var t = unix_time()
+    for (client, has_client) in clients {
+      for (sender, has_sender) in senders {
+        for (recipient, has_recipient) in recipients {
+          expect exempt("{client} {sender} {recipient} 1", t) == "EXEMPTED {t + 1}"
+          reply =
+            ask("203.0.113.5", "SRS0=a=b=em.bank.test=return-1@relay.test", "return-1@zürich.ch")
+          expect (reply == "ACCEPT exempt") == (has_client and has_sender and has_recipient)
+          t += 1
+        }
+      }
+    }
+  })
+}
+
+test "an exemption's forms mean nothing special in a CHECK" {
+  with_server(() => {
+    t = unix_time()
+    expect exempt("* bo@far.test ann@example.ch 600", t) == "EXEMPTED {t + 600}"
+    for to in ["*", "@example.ch", "ann@"] { expect ask(to: to) == "DEFER 300" }
+    for from in ["*", "@far.test"] { expect ask(from: from) == "DEFER 300" }
+  })
+}
+
+test "an exemption covers a CHECK that's dated before it, but a withdrawal doesn't" {
+  with_server(() => {
+    t = unix_time()
+    expect send(exemption("* * ann@example.ch 1", t + 58)) == "EXEMPTED {t + 59}"
+    expect send(attempt(skew: -58s)) == "ACCEPT exempt"
+    expect send(exemption("* * ann@example.ch 0", t + 59)) == "EXEMPTED {t + 59}"
+    expect send(attempt(skew: -58s)) == "DEFER 300"
+  })
+}
+
+test "an exemption that's stale or wrongly signed does nothing" {
+  with_server(() => {
+    t = unix_time()
+    expect send(exemption("* * * 600", t + each(-61, 62))) == "ERROR stale"
+    expect send(sign("{t}\tEXEMPT\t*\t*\t*\t600", key: pseudonym_key)) == "no reply"
+    expect send(exemption("* * * 600", t).replace("\t600", "\t900")) == "no reply"
+    expect ask() == "DEFER 300"
+    expect exempt("* * * 600", t) == "EXEMPTED {t + 600}"
+    expect ask() == "ACCEPT exempt"
+  })
+}
+
+test "on a full disk, a saved exemption still covers mail, and an unsaved one doesn't" {
+  with_server(() => {
+    t = unix_time()
+    expect exempt("* * ann@example.ch 600", t) == "EXEMPTED {t + 600}"
+    set_disk_fault(:full)
+    expect exempt("* * urs@example.ch 600", t) == "ERROR unsaved"
+    expect ask() == "ACCEPT exempt"
+
+    set_disk_fault(:ok)
+    wait(10s)
+    expect ask(to: "urs@example.ch") == "DEFER 300"
+  })
+}
+
+test "whatever fails, an exemption or a withdrawal that was confirmed holds" {
+  (earlier, later, verdict) = each((0, 600, "ACCEPT exempt"), (600, 0, "DEFER 300"))
+  with_server(() => {
+    t = unix_time()
+    expect exempt("* * ann@example.ch {earlier}", t) == "EXEMPTED {t + earlier}"
+    reply = simulate(() => send(exemption("* * ann@example.ch {later}", t + 1), unlucky_client))
+    confirmation = "EXEMPTED {t + 1 + later}"
+    expect [confirmation, "ERROR unsaved", "no reply"].has(reply)
+    power_loss()
+    start([])
+    if reply == confirmation { expect ask() == verdict }
+  })
+}

@@ -89,6 +89,7 @@ pub fn Reply.to_datagram(self, signature: Str) -> Text {
     :verdict(:proper_retry) => "ACCEPT\tretried"
     :verdict(:known) => "ACCEPT\tknown"
     :verdict(:trusted) => "ACCEPT\ttrusted"
+    :verdict(:exempt) => "ACCEPT\texempt"
     :accepted_unsaved => "ACCEPT\tunsaved"
     :exempted(end) => "EXEMPTED\t{end.seconds()}"
     :erased => "ERASED"

@@ -11,7 +11,7 @@ import ./patterns { Pattern }
 import ./policy { Policy }
 import ./protocol { Attempt, Envelope, Reply, Request, Selection }
 import ./pseudonyms { Pseudonym, Pseudonymizer }
-import ./state { Person, Relationship, Scope, State, database }
+import ./state { Groups, Person, Relationship, Scope, State, database }
 
 // How long a verdict or an exemption may wait for its turn to be saved. A sync that has begun isn't
 // cut short.
@@ -87,7 +87,7 @@ spec fn is_recipient_hash(pseudonym: Pseudonym, address: Str) -> Bool {
 
 fn Service.check_attempt(self, attempt: Attempt, at: Moment) -> Reply {
   // The record is this attempt's, and it's judged at the request's time, by the server's policy.
-  claim before State.attempt(_, relationship, judged_at, _, policy) {
+  claim before State.attempt(_, relationship, _, judged_at, _, policy) {
     is_sender_hash(relationship.sender, attempt.sender)
       and is_recipient_hash(relationship.recipient, attempt.recipient)
       and Pseudonymizer.of_network(
@@ -109,17 +109,23 @@ fn Service.check_attempt(self, attempt: Attempt, at: Moment) -> Reply {
     }
   }
 
+  (sender, recipient) = (addresses.sender(attempt.sender), addresses.mailbox(attempt.recipient))
   relationship = Relationship {
     network: @pseudonyms.of_network(@networks.name_of(attempt.client)),
-    sender: @pseudonyms.of_address(addresses.sender(attempt.sender)),
-    recipient: @pseudonyms.of_address(addresses.mailbox(attempt.recipient)),
+    sender: @pseudonyms.of_address(sender),
+    recipient: @pseudonyms.of_address(recipient),
+  }
+
+  groups = Groups {
+    of_sender: @domains_of(sender),
+    of_recipient: @domains_of(recipient) + [@pseudonyms.of_name(patterns.name_of(recipient))],
   }
 
   // A shutdown waits for this, so that it isn't taken for a failure of the disk.
   verdict = tasks.uncanceled(save_time_limit, () => {
     database.change(
       rules.no_caller(),
-      (state, tx) => state.attempt(relationship, at, tx.now, @policy),
+      (state, tx) => state.attempt(relationship, groups, at, tx.now, @policy),
     )
   }) catch e {
     // To defer a sender who can't be remembered would defer each of its retries too.
@@ -128,6 +134,10 @@ fn Service.check_attempt(self, attempt: Attempt, at: Moment) -> Reply {
   }
 
   :verdict(verdict else return :stale)
+}
+
+fn Service.domains_of(self, spelling: Str) -> List<Pseudonym> {
+  patterns.domains_of(spelling).map(domain => @pseudonyms.of_domain(domain))
 }
 
 fn Service.exempt(self, selection: Selection, length: Duration, at: Moment) -> Reply {

@@ -6,7 +6,7 @@ import server/store
 import ./exemptions { Exemption }
 import ./greylist { Record, Stage, Verdict }
 import ./policy { Policy }
-import ./pseudonyms { Pseudonym }
+import ./pseudonyms { Pseudonym, anything }
 
 // The store counts any number of retries at once, but a proof can only follow a walk through them.
 // Up to this many, the walk costs much less than saving a verdict.
@@ -19,6 +19,10 @@ pub Relationship is Ordered
 // `pseudonyms.anything`.
 pub data Scope { network: Pseudonym, sender: Pseudonym, recipient: Pseudonym }
 pub Scope is Ordered
+
+// What else an exemption may know an attempt's addresses by: the domains that each is in or under,
+// and the recipient's name.
+pub data Groups { of_sender: List<Pseudonym> = [], of_recipient: List<Pseudonym> = [] }
 
 // What one address is saved as on each side of a relationship. The two differ if the address looks
 // like a bounce address.
@@ -145,11 +149,55 @@ fn State.find_retries(self, network: Pseudonym, at: Moment, policy: Policy) -> S
   found
 }
 
+spec fn Scope.matches(self, relationship: Relationship, groups: Groups) -> Bool {
+  (@network == anything or @network == relationship.network)
+    and (@sender == anything or @sender == relationship.sender or groups.of_sender.has(@sender))
+    and (@recipient == anything
+      or @recipient == relationship.recipient
+      or groups.of_recipient.has(@recipient))
+}
+
+spec fn State.covers(
+  self,
+  relationship: Relationship,
+  groups: Groups,
+  at: Moment,
+  policy: Policy,
+) -> Bool {
+  any scope: Scope {
+    scope.matches(relationship, groups) and @has_live_exemption(scope, at, policy)
+  }
+}
+
+// Looks up each scope that could match, so its work doesn't grow with the number of exemptions.
+fn State.is_exempt(
+  self,
+  relationship: Relationship,
+  groups: Groups,
+  at: Moment,
+  policy: Policy,
+) -> Bool {
+  claim result == @covers(relationship, groups, at, policy)
+
+  senders = groups.of_sender + [anything, relationship.sender]
+  recipients = groups.of_recipient + [anything, relationship.recipient]
+  [anything, relationship.network].any(network => senders.any(sender => {
+    recipients.any(
+      recipient => @has_live_exemption(Scope { network, sender, recipient }, at, policy)
+    )
+  }))
+}
+
+fn State.has_live_exemption(self, scope: Scope, at: Moment, policy: Policy) -> Bool {
+  @exemptions.get(scope) is some(exemption) and exemption.is_live(at, policy)
+}
+
 // Decides on a delivery attempt that was made at `at`, and remembers what it has to. Returns none
 // if the request is stale.
 pub fn State.attempt(
   edit self,
   relationship: Relationship,
+  groups: Groups,
   at: Moment,
   now: Moment,
   policy: Policy,
@@ -159,21 +207,25 @@ pub fn State.attempt(
 
   spec before = (old @records).row(relationship)
 
-  // The record changes just as `judge` says, so what's proved of that holds here.
+  // Unless it would defer mail that's covered, the verdict and the record are just as `judge` says,
+  // so what's proved of that holds here.
   claim if result is some(verdict) {
-    verdict == greylist.judge(
-      before,
-      (old self).is_trusted(relationship.network, at, policy),
-      at,
-      policy,
-    ) and @records.row(relationship) == verdict.record_after(before, at)
+    judged =
+      greylist.judge(before, (old self).is_trusted(relationship.network, at, policy), at, policy)
+    is_let_in = judged.wait() is not none and (old self).covers(relationship, groups, at, policy)
+    verdict == (if is_let_in { :exempt } else { judged })
+      and @records.row(relationship) == verdict.record_after(before, at)
   } else {
     @records.row(relationship) == before
   }
 
+  // **Exempt mail leaves no trace,** so it earns no trust.
+  claim if result is some(:exempt) { identical(self, old self) }
+
   if not policy.is_fresh(at, now) { return none }
   is_trusted = @is_trusted(relationship.network, at, policy)
   verdict = greylist.judge(@records.get(relationship), is_trusted, at, policy)
+  if verdict.is_deferral() and @is_exempt(relationship, groups, at, policy) { return :exempt }
   if verdict.new_record(at) is some(record) { @records.put(relationship, record) }
   verdict
 }

@@ -77,7 +77,7 @@ type Run {
 }
 
 fn Run.send(edit self, mail: Mail, at: Int) -> Verdict? {
-  verdict = @state.attempt(mail.relationship(), moment(at), moment(@now), short_policy)
+  verdict = @state.attempt(mail.relationship(), Groups {}, moment(at), moment(@now), short_policy)
   expect verdict == @model.attempt(mail, at, @now)
   if verdict is not none { @answered.push((mail, at)) }
   verdict
@@ -135,8 +135,9 @@ test "the state agrees with the model over a long, busy run" {
 
 // Takes a relationship through a first attempt at 0 s and a proper retry at `retry_at`.
 fn State.pass(edit self, relationship: Relationship, retry_at: Int, policy: Policy) {
-  expect @attempt(relationship, moment(0), moment(0), policy) == :first_attempt(3s)
-  expect @attempt(relationship, moment(retry_at), moment(retry_at), policy) == :proper_retry
+  expect @attempt(relationship, Groups {}, moment(0), moment(0), policy) == :first_attempt(3s)
+  expect @attempt(relationship, Groups {}, moment(retry_at), moment(retry_at), policy)
+    == :proper_retry
 }
 
 fn numbered(network: Pseudonym, number: Int) -> Relationship {
@@ -152,7 +153,7 @@ test "trust takes just as many remembered retries as the policy says, however ma
   (network, other) = (pseudonym(0), pseudonym(1))
   var state = State {}
   state.pass(numbered(other, 0), 5, policy)
-  expect state.attempt(numbered(network, needed), moment(4), moment(4), policy)
+  expect state.attempt(numbered(network, needed), Groups {}, moment(4), moment(4), policy)
     == :first_attempt(3s)
   for i in 1..needed { state.pass(numbered(network, i), 5, policy) }
   expect not state.is_trusted(network, moment(5), policy)

@@ -4,13 +4,13 @@ part of state
 
 // The changes that a running server makes to its records.
 pub type Change =
-  | attempt(Relationship, at: Moment, now: Moment)
+  | attempt(Relationship, Groups, at: Moment, now: Moment)
   | sweep(now: Moment, limit: Size)
   | erasure(Person, limit: Size)
 
 fn State.apply(edit self, change: Change, policy: Policy) {
   match change {
-    :attempt(relationship, at, now) => _ = @attempt(relationship, at, now, policy)
+    :attempt(relationship, groups, at, now) => _ = @attempt(relationship, groups, at, now, policy)
     :sweep(now, limit) => _ = @remove_expired(now, policy, limit)
     :erasure(person, limit) => _ = @remove_person(person, limit)
   }
@@ -21,6 +21,7 @@ fn State.apply(edit self, change: Change, policy: Policy) {
 pub fn duplicate_never_earns_trust(
   edit state: State,
   relationship: Relationship,
+  groups: Groups,
   at: Moment,
   answered_at: Moment,
   changes: [Change],
@@ -30,7 +31,7 @@ pub fn duplicate_never_earns_trust(
   policy: Policy,
 ) -> ProofOnly<Bool> {
   require policy.is_fresh(at, answered_at)
-  require changes.all(change => if change is :attempt(_, _, now) {
+  require changes.all(change => if change is :attempt(_, _, _, now) {
     now >= answered_at
   } else {
     true
@@ -38,7 +39,7 @@ pub fn duplicate_never_earns_trust(
 
   claim result
 
-  _ = state.attempt(relationship, at, answered_at, policy)
+  _ = state.attempt(relationship, groups, at, answered_at, policy)
   for change in changes {
     invariant not greylist.is_proper_retry(state.records.row(relationship), at, policy)
 
@@ -47,7 +48,7 @@ pub fn duplicate_never_earns_trust(
 
   spec retries_before = state.retries_of(network, asked_at, policy)
   was_trusted = state.is_trusted(network, asked_at, policy)
-  _ = state.attempt(relationship, at, copy_arrives_at, policy)
+  _ = state.attempt(relationship, groups, at, copy_arrives_at, policy)
   spec retries = state.retries_of(network, asked_at, policy)
   is_trusted = state.is_trusted(network, asked_at, policy)
   proof pigeonhole(retries, key => key, retries_before)
@@ -63,6 +64,7 @@ pub fn duplicate_never_earns_trust(
 pub fn proper_retry_is_accepted(
   edit state: State,
   relationship: Relationship,
+  groups: Groups,
   at: Moment,
   answered_at: Moment,
   changes: [Change],
@@ -76,7 +78,7 @@ pub fn proper_retry_is_accepted(
   require policy.is_fresh(retry_at, retry_arrives_at)
   claim result
 
-  verdict = state.attempt(relationship, at, answered_at, policy)
+  verdict = state.attempt(relationship, groups, at, answered_at, policy)
   if verdict is not some(:first_attempt(_)) { return true }
   var clock = answered_at
   for change in changes {
@@ -87,7 +89,7 @@ pub fn proper_retry_is_accepted(
         and record.since - clock <= policy.tolerance
     }
 
-    if change is :attempt(_, _, now) | :sweep(now, _) {
+    if change is :attempt(_, _, _, now) | :sweep(now, _) {
       if not (clock <= now <= retry_arrives_at) { return true }
       clock = now
     }
@@ -96,13 +98,14 @@ pub fn proper_retry_is_accepted(
     state.apply(change, policy)
   }
 
-  state.attempt(relationship, retry_at, retry_arrives_at, policy) is some(:proper_retry | :known)
+  state.attempt(relationship, groups, retry_at, retry_arrives_at, policy)
+    is some(:proper_retry | :known)
 }
 
 // An attempt after the window begins a new wait, even if it overtakes one that was made in time.
 fn Change.may_end_wait(self, relationship: Relationship, window_end: Moment) -> Bool {
   match self {
-    :attempt(other, at, _) => other == relationship and at >= window_end
+    :attempt(other, _, at, _) => other == relationship and at >= window_end
     :sweep(_, _) => false
     :erasure(person, _) =>
       person.as_sender == relationship.sender or person.as_recipient == relationship.recipient
