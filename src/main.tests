@@ -1099,3 +1099,59 @@ test "whatever fails, an exemption or a withdrawal that was confirmed holds" {
     if reply == confirmation { expect ask() == verdict }
   })
 }
+
+test "an erasure removes the exemptions that name an address, on either side" {
+  with_server(() => {
+    t = unix_time()
+    for fields in ["* * ann@example.ch", "* ann@example.ch urs@example.ch", "* <> urs@example.ch"] {
+      expect exempt("{fields} 600", t) == "EXEMPTED {t + 600}"
+    }
+
+    expect files_have_pseudonym("ann@example.ch")
+    expect erase("ann@example.ch") == "ERASED"
+    expect not files_have_pseudonym("ann@example.ch")
+    expect ask() == "DEFER 300"
+    expect ask(from: "ann@example.ch", to: "urs@example.ch") == "DEFER 300"
+    expect ask(from: "", to: "urs@example.ch") == "ACCEPT exempt"
+  })
+}
+
+test "neither a narrow withdrawal nor an erasure makes a hole in a wide exemption" {
+  wide = each("@example.ch", "ann@", "*")
+  with_server(() => {
+    t = unix_time()
+    expect exempt("* * {wide} 600", t) == "EXEMPTED {t + 600}"
+    expect exempt("* * ann@example.ch 0", t) == "EXEMPTED {t}"
+    expect ask() == "ACCEPT exempt"
+    for address in ["*", "@example.ch", "example.ch", "ann@", "ann", "ann@example.ch"] {
+      expect erase(address) == "ERASED" and ask() == "ACCEPT exempt"
+    }
+  })
+}
+
+test "an erasure finds any address's exemptions, withdrawn or not, and then a copy may be taken" {
+  with_server(() => {
+    t = unix_time()
+    for address in erasable_addresses {
+      expect exempt("* {address} * 0", t + 1) == "EXEMPTED {t + 1}"
+      expect exempt("192.0.2.1 @far.test <{address.upper_ascii()}> 600", t) == "EXEMPTED {t + 600}"
+      expect erase(address) == "ERASED" and exemption_count() == 0
+    }
+
+    expect exempt("* {erasable_addresses[0]} * 600", t) == "EXEMPTED {t + 600}"
+  })
+}
+
+test "one erasure removes more records and exemptions than fit in a batch" {
+  with_server(() => {
+    for i in 0..70 {
+      t = unix_time()
+      expect ask(from: "sender{i}@far.test") == "DEFER 300"
+      expect exempt("* @bank{i}.test ann@example.ch 600", t) == "EXEMPTED {t + 600}"
+      expect exempt("* ann@example.ch user{i}@ 600", t) == "EXEMPTED {t + 600}"
+    }
+
+    expect erase("ann@example.ch") == "ERASED"
+    expect record_count() == 0 and exemption_count() == 0
+  })
+}

@@ -54,10 +54,19 @@ RecordIndexes is store.Indexes<Relationship, Record> {
   }
 }
 
+data ExemptionIndexes { senders: store.Index<Pseudonym>, recipients: store.Index<Pseudonym> }
+
+ExemptionIndexes is store.Indexes<Scope, Exemption> {
+  fn add_keys(edit self, scope: Scope, _exemption: Exemption) {
+    @senders.add(scope.sender)
+    @recipients.add(scope.recipient)
+  }
+}
+
 pub type State {
   key_fingerprint: Pseudonym? = none,
   records: store.Table<Relationship, Record, store.InMemory, RecordIndexes> = store.Table(),
-  exemptions: store.Table<Scope, Exemption> = store.Table(),
+  exemptions: store.Table<Scope, Exemption, store.InMemory, ExemptionIndexes> = store.Table(),
 }
 
 pub State is store.Tables
@@ -303,7 +312,8 @@ spec fn State.is_overdue(self, key: Relationship, now: Moment, policy: Policy) -
   @records.row(key) is some(record) and record.is_overdue(now, policy)
 }
 
-// Removes up to `limit` of the records that have this recipient or sender, and returns how many.
+// Removes up to `limit` of the records and exemptions that have this recipient or sender, and
+// returns how many.
 pub fn State.remove_person(edit self, person: Person, limit: Size) -> Int {
   // Nobody else's record is touched, and none of this person's is left after a short batch.
   claim every key: Relationship {
@@ -314,19 +324,36 @@ pub fn State.remove_person(edit self, person: Person, limit: Size) -> Int {
     }
   }
 
+  // The same goes for exemptions.
+  claim every scope: Scope {
+    if scope.recipient != person.as_recipient and scope.sender != person.as_sender {
+      @exemptions.row(scope) == (old @exemptions).row(scope)
+    } else {
+      result == limit or @exemptions.row(scope) is none
+    }
+  }
+
   claim if result > 0 { @has_lost_a_record(old self) }
 
   received = @records.all_with_key(it => it.recipients, person.as_recipient)
-  removed = @remove(received.limit(limit).keys())
+  var removed: Int = @remove(received.limit(limit).keys())
   sent = @records.all_with_key(it => it.senders, person.as_sender)
-  removed + @remove(sent.limit(limit - removed).keys())
+  removed += @remove(sent.limit(limit - removed).keys())
+
+  as_recipient = @exemptions.all_with_key(it => it.recipients, person.as_recipient)
+  removed += @remove_exemptions(as_recipient.limit(limit - removed).keys())
+  as_sender = @exemptions.all_with_key(it => it.senders, person.as_sender)
+  removed + @remove_exemptions(as_sender.limit(limit - removed).keys())
 }
 
 // A batch that counts a record has removed one, so repeating it can't go on forever with no effect.
 spec fn State.has_lost_a_record(self, before: State) -> Bool {
-  any key: Relationship {
+  (any key: Relationship {
     before.records.row(key) is not none and @records.row(key) is none
-  }
+  })
+    or any scope: Scope {
+      before.exemptions.row(scope) is not none and @exemptions.row(scope) is none
+    }
 }
 
 fn State.remove(edit self, relationships: [Relationship]) -> Size {
@@ -341,4 +368,18 @@ fn State.remove(edit self, relationships: [Relationship]) -> Size {
 
   for relationship in relationships { @records.remove(relationship) }
   relationships.size
+}
+
+fn State.remove_exemptions(edit self, scopes: [Scope]) -> Size {
+  claim if scopes.first() is some(scope) and (old @exemptions).row(scope) is not none {
+    @has_lost_a_record(old self)
+  }
+
+  claim result == scopes.size
+  claim every scope: Scope {
+    @exemptions.row(scope) == if scopes.has(scope) { none } else { (old @exemptions).row(scope) }
+  }
+
+  for scope in scopes { @exemptions.remove(scope) }
+  scopes.size
 }
