@@ -28,6 +28,12 @@ pub fn Exemption.is_live(self, at: Moment, policy: Policy) -> Bool {
   @length > 0s and at < @end(policy) and not @is_misdated(at, policy)
 }
 
+// Whether a sweep at `now` has to remove this: it has ended, or is misdated, for any fresh request.
+// It's kept for the very last moment at which a request that it overruled is fresh.
+pub spec fn Exemption.is_overdue(self, now: Moment, policy: Policy) -> Bool {
+  @end(policy) < now - policy.tolerance or @is_misdated(now + policy.tolerance, policy)
+}
+
 // Returns the one that decides from now on.
 pub fn deciding(saved: Exemption?, requested: Exemption, policy: Policy) -> Exemption {
   rival = saved else return requested

@@ -1155,3 +1155,80 @@ test "one erasure removes more records and exemptions than fit in a batch" {
     expect record_count() == 0 and exemption_count() == 0
   })
 }
+
+test "a late copy can't undo a withdrawal, and in a tie the shorter request decides" {
+  (first, second) = each((100, 200), (200, 100))
+  with_server(() => {
+    t = unix_time()
+    original = exemption("* * ann@example.ch 600", t)
+    expect send(original) == "EXEMPTED {t + 600}"
+    expect exempt("* * <ANN@example.ch> 0", t + 5) == "EXEMPTED {t + 5}"
+    send_sigterm()
+    move_clock_to(t + 48)
+    start([])
+    wait(1s)
+    move_clock_to(t + 50)
+    expect send(original) == "EXEMPTED {t + 5}"
+    expect ask() == "DEFER 300"
+    expect exempt("* * ann@example.ch {first}", t + 55) == "EXEMPTED {t + 55 + first}"
+    expect exempt("* * ann@example.ch {second}", t + 55) == "EXEMPTED {t + 155}"
+  })
+}
+
+test "an exemption that has ended is swept on schedule, and leaves the files within an hour" {
+  with_server(() => {
+    t = unix_time()
+    expect exempt("* @bank.test ann@example.ch 600", t) == "EXEMPTED {t + 600}"
+    wait(659s)
+    expect exemption_count() == 1 and files_have_pseudonym("ann@example.ch")
+    wait(62s)
+    expect exemption_count() == 0
+    wait(1h)
+    expect not files_have_pseudonym("ann@example.ch")
+  })
+}
+
+test "a shorter retention ends an exemption that's already there, and a longer one adds nothing" {
+  (retention, lasts) = each((day * 7, day * 7), (day * 90, day * 30))
+  with_server(() => {
+    t = unix_time()
+    original = exemption("* * ann@example.ch 999999999", t)
+    expect send(original) == "EXEMPTED {t + 2_592_000}"
+    send_sigterm()
+    start(places + ["--retention", "{retention}"])
+    end = t + lasts.seconds()
+    expect exempt("* * ann@example.ch 0", t - 1) == "EXEMPTED {end}"
+    move_clock_to(end - 1)
+    expect ask() == "ACCEPT exempt"
+    move_clock_to(end)
+    expect ask() == "DEFER 300"
+    wait(121s)
+    expect exemption_count() == 0
+  })
+}
+
+test "an exemption isn't kept, and covers nothing, because the clocks were once wrong" {
+  (seconds, error) = each((0, 1h), (600, 1h), (999_999_999, day * 3650))
+  with_server(() => {
+    move_clock(error)
+    expect exempt("* * * {seconds}", unix_time()).starts_with("EXEMPTED")
+    move_clock(-error)
+    expect ask() == "DEFER 300"
+    wait(1m)
+    expect exemption_count() == 0
+  })
+}
+
+test "an exemption that's dated further ahead than a lowered retention is swept" {
+  with_server(() => {
+    move_clock(day * 20)
+    expect exempt("* * * 999999999", unix_time()).starts_with("EXEMPTED")
+    move_clock(day * -20)
+    wait(1m)
+    expect exemption_count() == 1
+    send_sigterm()
+    start(places + ["--retention", "7d"])
+    wait(1s)
+    expect exemption_count() == 0
+  })
+}

@@ -54,12 +54,21 @@ RecordIndexes is store.Indexes<Relationship, Record> {
   }
 }
 
-data ExemptionIndexes { senders: store.Index<Pseudonym>, recipients: store.Index<Pseudonym> }
+data ExemptionIndexes {
+  senders: store.Index<Pseudonym>,
+  recipients: store.Index<Pseudonym>,
+  dates: store.Index<Moment>,
+  ends: store.Index<Moment>,   // one length after the date
+  leads: store.Index<Moment>,  // one length before it, to find those from clocks that were fast
+}
 
 ExemptionIndexes is store.Indexes<Scope, Exemption> {
-  fn add_keys(edit self, scope: Scope, _exemption: Exemption) {
+  fn add_keys(edit self, scope: Scope, exemption: Exemption) {
     @senders.add(scope.sender)
     @recipients.add(scope.recipient)
+    @dates.add(exemption.since)
+    @ends.add(exemption.since + exemption.length)
+    @leads.add(exemption.since - exemption.length)
   }
 }
 
@@ -256,8 +265,8 @@ pub fn State.exempt(
   deciding.end(policy)
 }
 
-// Removes up to `limit` expired records, and returns how many. A record outlasts its lifetime by
-// the tolerance, because a request that was made in time may still be on its way.
+// Removes up to `limit` expired records and exemptions, and returns how many. Each outlasts its
+// lifetime by the tolerance, because a request that was made in time may still be on its way.
 pub fn State.remove_expired(edit self, now: Moment, policy: Policy, limit: Size) -> Int {
   // Only overdue records are removed, and none of those is left after a short batch.
   claim every key: Relationship {
@@ -266,10 +275,52 @@ pub fn State.remove_expired(edit self, now: Moment, policy: Policy, limit: Size)
   }
 
   claim result >= limit or every key: Relationship { not @is_overdue(key, now, policy) }
+
+  // The same goes for exemptions.
+  claim @has_only_lost_overdue_exemptions(old self, now, policy)
+  claim result >= limit or every scope: Scope { not @has_overdue_exemption(scope, now, policy) }
+
   claim if result > 0 { @has_lost_a_record(old self) }
 
-  removed = @remove(@find_overdue_waits(now, policy, limit))
-  removed + @remove(@find_overdue_retries(now, policy, limit - removed))
+  var removed: Int = @remove(@find_overdue_waits(now, policy, limit))
+  removed += @remove(@find_overdue_retries(now, policy, limit - removed))
+  removed + @remove_overdue_exemptions(now, policy, limit - removed)
+}
+
+// An index can't depend on the policy. So this looks for each kind by the saved length, and then by
+// the retention, which may have been lowered.
+fn State.remove_overdue_exemptions(edit self, now: Moment, policy: Policy, limit: Size) -> Int {
+  claim @has_only_lost_overdue_exemptions(old self, now, policy)
+  claim result >= limit or every scope: Scope { not @has_overdue_exemption(scope, now, policy) }
+  claim if result > 0 { @has_lost_a_record(old self) }
+
+  earliest = now - policy.tolerance
+  ended = @exemptions.all_by(it => it.ends).before(earliest)
+  var removed: Int = @remove_exemptions(ended.limit(limit).keys())
+  too_old = @exemptions.all_by(it => it.dates).before(earliest - policy.retention)
+  removed += @remove_exemptions(too_old.limit(limit - removed).keys())
+
+  latest = now + policy.tolerance + policy.tolerance + policy.tolerance
+  misdated = @exemptions.all_by(it => it.leads).after(latest)
+  removed += @remove_exemptions(misdated.limit(limit - removed).keys())
+  too_new = @exemptions.all_by(it => it.dates).after(latest + policy.retention)
+  removed + @remove_exemptions(too_new.limit(limit - removed).keys())
+}
+
+spec fn State.has_overdue_exemption(self, scope: Scope, now: Moment, policy: Policy) -> Bool {
+  @exemptions.row(scope) is some(exemption) and exemption.is_overdue(now, policy)
+}
+
+spec fn State.has_only_lost_overdue_exemptions(
+  self,
+  before: State,
+  now: Moment,
+  policy: Policy,
+) -> Bool {
+  every scope: Scope {
+    @exemptions.row(scope) == before.exemptions.row(scope)
+      or (@exemptions.row(scope) is none and before.has_overdue_exemption(scope, now, policy))
+  }
 }
 
 fn State.find_overdue_waits(self, now: Moment, policy: Policy, limit: Size) -> List<Relationship> {
