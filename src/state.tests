@@ -15,15 +15,27 @@ type Pause = Int where 1 <= it <= 4
 
 data Mail { network: Name, sender: Name, recipient: Name }
 
+// Only the address named 0 is in the domain.
+type Field = star | domain | address(Name)
+type Seconds = Int where 0 <= it <= 14
+
+data Wish { network: Name?, sender: Field, recipient: Field }
+data WishRequest { wish: Wish, at: Int, seconds: Seconds }
+
 type Step =
   | send(Mail, Skew)
   | retry(earlier: u8, Skew)
   | duplicate(earlier: u8)
+  | exempt(Wish, Seconds, Skew)
+  | exempt_again(earlier: u8, Seconds, Skew)
+  | duplicate_exemption(earlier: u8)
   | pause(Pause)
   | sweep
   | erase(as_sender: Name, as_recipient: Name)
 
-fn pseudonym(name: Name) -> Pseudonym { [u8(name); 16] }
+fn pseudonym(name: Name) -> Pseudonym { [u8(name + 1); 16] }
+
+const domain_pseudonym: Pseudonym = [9; 16]
 
 fn Mail.relationship(self) -> Relationship {
   Relationship {
@@ -33,7 +45,62 @@ fn Mail.relationship(self) -> Relationship {
   }
 }
 
-type Model { first_tried: Map<Mail, Int> = Map(), retried: Map<Mail, Int> = Map() }
+fn Mail.groups(self) -> Groups {
+  Groups {
+    of_sender: if @sender == 0 { [domain_pseudonym] } else { [] },
+    of_recipient: if @recipient == 0 { [domain_pseudonym] } else { [] },
+  }
+}
+
+fn Field.pseudonym(self) -> Pseudonym {
+  match self {
+    :star => anything
+    :domain => domain_pseudonym
+    :address(name) => pseudonym(name)
+  }
+}
+
+fn Wish.scope(self) -> Scope {
+  Scope {
+    network: @network.map(pseudonym) else anything,
+    sender: @sender.pseudonym(),
+    recipient: @recipient.pseudonym(),
+  }
+}
+
+fn Field.has(self, name: Name) -> Bool {
+  self == :star or self == :address(name) or (self == :domain and name == 0)
+}
+
+fn WishRequest.end(self) -> Int { @at + min(@seconds, 12) }
+
+type Model {
+  first_tried: Map<Mail, Int> = Map(),
+  retried: Map<Mail, Int> = Map(),
+  requests: Map<Wish, List<WishRequest>> = Map(),  // every one since the last erasure
+}
+
+fn deciding_request(requests: [WishRequest]) -> WishRequest {
+  requests.min_by(request => (-request.at, request.end())) else panic("a wish was requested")
+}
+
+fn Model.exempt(edit self, request: WishRequest, now: Int) -> Int? {
+  if request.at < now - 1 or request.at > now + 1 { return none }
+  edit requests = @requests.get_or_insert(request.wish, [])
+  requests.push(request)
+  deciding_request(requests).end()
+}
+
+fn Model.covers(self, mail: Mail, at: Int) -> Bool {
+  @requests.any((wish, requests) => {
+    request = deciding_request(requests)
+    (wish.network is none or wish.network == mail.network)
+      and wish.sender.has(mail.sender)
+      and wish.recipient.has(mail.recipient)
+      and request.seconds != 0
+      and at < request.end()
+  })
+}
 
 fn Model.attempt(edit self, mail: Mail, at: Int, now: Int) -> Verdict? {
   if at < now - 1 or at > now + 1 { return none }
@@ -42,7 +109,8 @@ fn Model.attempt(edit self, mail: Mail, at: Int, now: Int) -> Verdict? {
     @retried.count((other, then) => other.network == mail.network and at < then + 12) >= 2
   if @first_tried.get(mail) is some(first) and at < first + 6 {
     if at < first + 3 {
-      return if is_trusted { :trusted } else { :early_retry((first + 3 - at) * 1s) }
+      if is_trusted { return :trusted }
+      return if @covers(mail, at) { :exempt } else { :early_retry((first + 3 - at) * 1s) }
     }
 
     _ = @first_tried.swap_remove(mail)
@@ -51,6 +119,7 @@ fn Model.attempt(edit self, mail: Mail, at: Int, now: Int) -> Verdict? {
   }
 
   if is_trusted { return :trusted }
+  if @covers(mail, at) { return :exempt }
   _ = @retried.swap_remove(mail)
   @first_tried[mail] = at
   :first_attempt(3s)
@@ -59,12 +128,19 @@ fn Model.attempt(edit self, mail: Mail, at: Int, now: Int) -> Verdict? {
 fn Model.erase(edit self, sender: Name, recipient: Name) {
   @first_tried.retain((mail, _) => mail.sender != sender and mail.recipient != recipient)
   @retried.retain((mail, _) => mail.sender != sender and mail.recipient != recipient)
+  @requests.retain(
+    (wish, _) => wish.sender != :address(sender) and wish.recipient != :address(recipient)
+  )
 }
 
 // How many records a request that's still fresh could need.
 fn Model.needed_count(self, now: Int) -> Int {
   @first_tried.count((_, first) => now - 1 < first + 6)
     + @retried.count((_, then) => now - 1 < then + 12)
+}
+
+fn Model.needed_exemption_count(self, now: Int) -> Int {
+  @requests.count((_, requests) => now - 1 <= deciding_request(requests).end())
 }
 
 fn moment(seconds: Int) -> Moment { Moment.epoch() + seconds * 1s }
@@ -74,10 +150,12 @@ type Run {
   model: Model = Model {},
   now: Int = 0,
   answered: List<(Mail, Int)> = [],
+  confirmed: List<WishRequest> = [],
 }
 
 fn Run.send(edit self, mail: Mail, at: Int) -> Verdict? {
-  verdict = @state.attempt(mail.relationship(), Groups {}, moment(at), moment(@now), short_policy)
+  verdict =
+    @state.attempt(mail.relationship(), mail.groups(), moment(at), moment(@now), short_policy)
   expect verdict == @model.attempt(mail, at, @now)
   if verdict is not none { @answered.push((mail, at)) }
   verdict
@@ -86,6 +164,18 @@ fn Run.send(edit self, mail: Mail, at: Int) -> Verdict? {
 fn Run.earlier_request(self, back: u8) -> (Mail, Int)? {
   if @answered.is_empty() { return none }
   @answered[@answered.size - 1 - back % @answered.size]
+}
+
+fn Run.exempt(edit self, request: WishRequest) {
+  WishRequest { wish, at, seconds } = request
+  end = @state.exempt(wish.scope(), moment(at), seconds * 1s, moment(@now), short_policy)
+  expect end == @model.exempt(request, @now).map(moment)
+  if end is not none { @confirmed.push(request) }
+}
+
+fn Run.earlier_exemption(self, back: u8) -> WishRequest? {
+  if @confirmed.is_empty() { return none }
+  @confirmed[@confirmed.size - 1 - back % @confirmed.size]
 }
 
 // Batches of one record are removed, so that a removal takes several.
@@ -98,10 +188,16 @@ fn Run.step(edit self, step: Step) {
     :duplicate(back) => if @earlier_request(back) is some((mail, at)) {
       expect @send(mail, at) != :proper_retry
     }
+    :exempt(wish, seconds, skew) => @exempt(WishRequest { wish, at: @now + skew, seconds })
+    :exempt_again(back, seconds, skew) => if @earlier_exemption(back) is some(earlier) {
+      @exempt(WishRequest { ..earlier, at: @now + skew, seconds })
+    }
+    :duplicate_exemption(back) => if @earlier_exemption(back) is some(earlier) { @exempt(earlier) }
     :pause(seconds) => @now += seconds
     :sweep => {
       while @state.remove_expired(moment(@now), short_policy, 1) == 1 {}
       expect @state.records.size() == @model.needed_count(@now)
+      expect @state.exemptions.size() == @model.needed_exemption_count(@now)
     }
     :erase(sender, recipient) => {
       person = Person { as_sender: pseudonym(sender), as_recipient: pseudonym(recipient) }
@@ -131,6 +227,42 @@ test "the state agrees with the model over a long, busy run" {
   }
 
   expect trusted_count > 100
+}
+
+test "the state agrees with the model over a long run with exemptions" {
+  fields: List<Field> = [:star, :domain, :address(0), :address(1)]
+  networks: List<Name?> = [none, 0, 1]
+  var run = Run {}, rng = random.new(2028), exempt_count = 0, retry_count = 0
+  for _ in 0..5_000 {
+    mail = Mail { network: rng.below(2), sender: rng.below(2), recipient: rng.below(2) }
+    verdict = run.send(mail, run.now + rng.below(3) - 1)
+    if verdict == :exempt { exempt_count += 1 }
+    if verdict == :proper_retry { retry_count += 1 }
+
+    wish = Wish {
+      network: networks[rng.below(3)],
+      sender: fields[rng.below(4)],
+      recipient: fields[rng.below(4)],
+    }
+
+    run.step(match rng.below(20) {
+      0 => :erase(rng.below(2), rng.below(2))
+      1..=4 => :sweep
+      5..=9 => :pause(1)
+      10..=11 => :exempt(wish, rng.below(15), rng.below(5) - 2)
+      12..=15 => :exempt_again(u8(rng.below(3)), rng.below(3), rng.below(3) - 1)
+      else => :duplicate_exemption(u8(rng.below(4)))
+    })
+  }
+
+  expect exempt_count > 100 and retry_count > 100
+}
+
+test "a withdrawal outlasts the very last moment at which a copy of its rival is fresh" {
+  wish = Wish { network: none, sender: :star, recipient: :star }
+  var run = Run {}
+  for step in [Step.exempt(wish, 9, 0), :exempt(wish, 0, 0), :pause(1), :sweep] { run.step(step) }
+  expect run.state.exempt(wish.scope(), moment(0), 9s, moment(1), short_policy) == moment(0)
 }
 
 // Takes a relationship through a first attempt at 0 s and a proper retry at `retry_at`.
