@@ -25,6 +25,17 @@ fn Exemption.is_misdated(self, at: Moment, policy: Policy) -> Bool {
 
 // Whether this is in force for an attempt that was made at `at`, which may be before `since`.
 pub fn Exemption.is_live(self, at: Moment, policy: Policy) -> Bool {
+  // **It never outlasts** its own length, or the retention as it is now.
+  claim if result { at < @since + @length and at < @since + policy.retention }
+
+  // **A withdrawal** covers nothing.
+  claim if @length == 0s { not result }
+
+  // **Until its end,** any other is in force for each attempt that could be fresh along with it.
+  claim if @length > 0s and @since <= at + policy.tolerance + policy.tolerance {
+    result == (at < @since + @length and at < @since + policy.retention)
+  }
+
   @length > 0s and at < @end(policy) and not @is_misdated(at, policy)
 }
 
@@ -43,4 +54,19 @@ pub fn deciding(saved: Exemption?, requested: Exemption, policy: Policy) -> Exem
   }
 
   if rival.since > requested.since { rival } else { requested }
+}
+
+// No request that could still be carried out misses an exemption that a sweep removes.
+pub proof fn overdue_exemption_is_not_needed(
+  exemption: Exemption,
+  requested: Exemption,
+  now: Moment,
+  policy: Policy,
+) {
+  // Moments stop at 18,000 years from 1970.
+  require (now - Moment.epoch()).abs() <= 24h * 365 * 10_000, exemption.length >= 0s
+  require exemption.is_overdue(now, policy), policy.is_fresh(requested.since, now)
+
+  claim not exemption.is_live(requested.since, policy)
+  claim deciding(exemption, requested, policy) == requested
 }

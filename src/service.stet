@@ -141,6 +141,31 @@ fn Service.domains_of(self, spelling: Str) -> List<Pseudonym> {
 }
 
 fn Service.exempt(self, selection: Selection, length: Duration, at: Moment) -> Reply {
+  // It's taken as it was asked for, by the server's policy. A whole address is saved as the hash
+  // that a verdict and an erasure look for.
+  claim before State.exempt(_, scope, dated, asked, _, policy) {
+    (if selection.sender is :address(spelling) {
+      Pseudonymizer.of_address(address: spelling) returned scope.sender
+    })
+      and (if selection.recipient is :address(spelling) {
+        Pseudonymizer.of_address(address: spelling) returned scope.recipient
+      })
+      and dated == at
+      and asked == length
+      and policy == @policy
+  }
+
+  // The end that's given is one that was saved, and it's only refused if it's old or can't be.
+  claim if succeeds {
+    match result {
+      :exempted(end) => saved_state.Database<State>.change<Moment?> returned some(end)
+        and State.exempt returned some(end)
+      :stale => State.exempt returned none
+      :not_exempted => saved_state.Database.change failed _
+      :verdict(_) | :accepted_unsaved | :erased | :not_erased | :malformed => false
+    }
+  }
+
   scope = Scope {
     network: match selection.client {
       some(client) => @pseudonyms.of_network(@networks.name_of(client))

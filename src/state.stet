@@ -258,6 +258,19 @@ pub fn State.exempt(
   now: Moment,
   policy: Policy,
 ) -> Moment? {
+  claim (result is not none) == policy.is_fresh(at, now)
+  claim @exemptions.differs_only_at(old @exemptions, scope)
+
+  spec before = (old @exemptions).row(scope)
+
+  // The end that's given is that of the one that's saved.
+  claim if result is some(end) {
+    decided = exemptions.deciding(before, Exemption(at, length, policy), policy)
+    @exemptions.row(scope) == decided and end == decided.end(policy)
+  } else {
+    @exemptions.row(scope) == before
+  }
+
   if not policy.is_fresh(at, now) { return none }
   saved = @exemptions.get(scope)
   deciding = exemptions.deciding(saved, Exemption(at, length, policy), policy)
@@ -287,24 +300,64 @@ pub fn State.remove_expired(edit self, now: Moment, policy: Policy, limit: Size)
   removed + @remove_overdue_exemptions(now, policy, limit - removed)
 }
 
-// An index can't depend on the policy. So this looks for each kind by the saved length, and then by
-// the retention, which may have been lowered.
+// The ways for an exemption to be overdue. An index can't depend on the policy, so those that are
+// overdue by their own length are found apart from those that are by a lowered retention.
+type Lapse = ended | past_retention | misdated | misdated_by_retention
+
+fn Lapse.cutoff(self, now: Moment, policy: Policy) -> Moment {
+  earliest = now - policy.tolerance
+  latest = now + policy.tolerance + policy.tolerance + policy.tolerance
+  match self {
+    :ended => earliest
+    :past_retention => earliest - policy.retention
+    :misdated => latest
+    :misdated_by_retention => latest + policy.retention
+  }
+}
+
+spec fn State.has_lapsed(self, scope: Scope, lapse: Lapse, cutoff: Moment) -> Bool {
+  @exemptions.row(scope) is some(exemption) and match lapse {
+    :ended => exemption.since + exemption.length < cutoff
+    :past_retention => exemption.since < cutoff
+    :misdated => exemption.since - exemption.length > cutoff
+    :misdated_by_retention => exemption.since > cutoff
+  }
+}
+
+fn State.find_lapsed(self, lapse: Lapse, cutoff: Moment, limit: Size) -> List<Scope> {
+  claim result.size <= limit
+  claim every scope in result { @has_lapsed(scope, lapse, cutoff) }
+  claim result.size == limit or every scope: Scope {
+    if @has_lapsed(scope, lapse, cutoff) { result.has(scope) }
+  }
+
+  lapsed = match lapse {
+    :ended => @exemptions.all_by(it => it.ends).before(cutoff)
+    :past_retention => @exemptions.all_by(it => it.dates).before(cutoff)
+    :misdated => @exemptions.all_by(it => it.leads).after(cutoff)
+    :misdated_by_retention => @exemptions.all_by(it => it.dates).after(cutoff)
+  }
+
+  lapsed.limit(limit).keys()
+}
+
 fn State.remove_overdue_exemptions(edit self, now: Moment, policy: Policy, limit: Size) -> Int {
   claim @has_only_lost_overdue_exemptions(old self, now, policy)
   claim result >= limit or every scope: Scope { not @has_overdue_exemption(scope, now, policy) }
   claim if result > 0 { @has_lost_a_record(old self) }
 
-  earliest = now - policy.tolerance
-  ended = @exemptions.all_by(it => it.ends).before(earliest)
-  var removed: Int = @remove_exemptions(ended.limit(limit).keys())
-  too_old = @exemptions.all_by(it => it.dates).before(earliest - policy.retention)
-  removed += @remove_exemptions(too_old.limit(limit - removed).keys())
+  var removed = 0
+  for done, lapse in Lapse.all {
+    invariant @has_only_lost_overdue_exemptions(old self, now, policy)
+    invariant if removed > 0 { @has_lost_a_record(old self) }
+    invariant removed >= limit or every earlier in Lapse.all[..done] {
+      every scope: Scope { not @has_lapsed(scope, earlier, earlier.cutoff(now, policy)) }
+    }
 
-  latest = now + policy.tolerance + policy.tolerance + policy.tolerance
-  misdated = @exemptions.all_by(it => it.leads).after(latest)
-  removed += @remove_exemptions(misdated.limit(limit - removed).keys())
-  too_new = @exemptions.all_by(it => it.dates).after(latest + policy.retention)
-  removed + @remove_exemptions(too_new.limit(limit - removed).keys())
+    removed += @remove_exemptions(@find_lapsed(lapse, lapse.cutoff(now, policy), limit - removed))
+  }
+
+  removed
 }
 
 spec fn State.has_overdue_exemption(self, scope: Scope, now: Moment, policy: Policy) -> Bool {

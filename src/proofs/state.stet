@@ -5,12 +5,14 @@ part of state
 // The changes that a running server makes to its records.
 pub type Change =
   | attempt(Relationship, Groups, at: Moment, now: Moment)
+  | exemption(Scope, at: Moment, length: Duration, now: Moment)
   | sweep(now: Moment, limit: Size)
   | erasure(Person, limit: Size)
 
 fn State.apply(edit self, change: Change, policy: Policy) {
   match change {
     :attempt(relationship, groups, at, now) => _ = @attempt(relationship, groups, at, now, policy)
+    :exemption(scope, at, length, now) => _ = @exempt(scope, at, length, now, policy)
     :sweep(now, limit) => _ = @remove_expired(now, policy, limit)
     :erasure(person, limit) => _ = @remove_person(person, limit)
   }
@@ -59,8 +61,8 @@ pub fn duplicate_never_earns_trust(
 }
 
 // A retry after the delay and within the window is accepted, whatever early retries, duplicates,
-// sweeps and other people's mail and erasures come in between. The early returns are the histories
-// that this leaves out.
+// sweeps, exemptions and other people's mail and erasures come in between. The early returns are
+// the histories that this leaves out.
 pub fn proper_retry_is_accepted(
   edit state: State,
   relationship: Relationship,
@@ -106,7 +108,7 @@ pub fn proper_retry_is_accepted(
 fn Change.may_end_wait(self, relationship: Relationship, window_end: Moment) -> Bool {
   match self {
     :attempt(other, _, at, _) => other == relationship and at >= window_end
-    :sweep(_, _) => false
+    :exemption(_, _, _, _) | :sweep(_, _) => false
     :erasure(person, _) =>
       person.as_sender == relationship.sender or person.as_recipient == relationship.recipient
   }
