@@ -113,3 +113,69 @@ fn Change.may_end_wait(self, relationship: Relationship, window_end: Moment) -> 
       person.as_sender == relationship.sender or person.as_recipient == relationship.recipient
   }
 }
+
+// A request for an exemption. Its ranking shares no code with the one that it checks.
+data Decision { at: Moment, end: Moment }
+
+fn Decision.outranks(self, other: Decision) -> Bool {
+  @at > other.at or (@at == other.at and @end < other.end)
+}
+
+// Each reply gives the end of the latest request so far, and that request alone says whether the
+// exemption is in force, whatever order and copies they come in, and whatever sweeps and other
+// requests come in between. The early returns of true are the histories that this leaves out.
+pub fn latest_request_decides(
+  edit state: State,
+  scope: Scope,
+  began_at: Moment,
+  changes: [Change],
+  attempt_at: Moment,
+  attempt_arrives_at: Moment,
+  policy: Policy,
+) -> Bool {
+  // Moments stop at 18,000 years from 1970.
+  require (began_at - Moment.epoch()).abs() <= 24h * 365 * 5_000
+  require (attempt_arrives_at - Moment.epoch()).abs() <= 24h * 365 * 5_000
+  require policy.retention <= 24h * 365 * 1_000
+  require began_at <= attempt_arrives_at, policy.is_fresh(attempt_at, attempt_arrives_at)
+  require not state.exemptions.has(scope)
+  claim result
+
+  var clock = began_at, latest: Decision? = none
+  for change in changes {
+    invariant began_at <= clock <= attempt_arrives_at
+    invariant match latest {
+      none => state.exemptions.row(scope) is none
+      some(Decision { at, end }) => began_at - policy.tolerance <= at <= clock + policy.tolerance
+        and at <= end <= at + policy.retention
+        and match state.exemptions.row(scope) {
+          some(saved) => saved.since == at and saved.length == end - at
+          none => end < clock - policy.tolerance
+        }
+    }
+
+    if change is :exemption(_, _, _, now) | :sweep(now, _) {
+      if not (clock <= now <= attempt_arrives_at) { return true }
+      clock = now
+    }
+
+    if change is :erasure(person, _) and scope.names(person) { return true }
+    if change is :exemption(other, at, length, now)
+        and other == scope
+        and policy.is_fresh(at, now) {
+      if length < 0s { return true }
+      requested = Decision { at, end: at + min(length, policy.retention) }
+      if latest is not some(best) or requested.outranks(best) { latest = requested }
+      if state.exempt(scope, at, length, now, policy) != latest?.end { return false }
+    } else {
+      state.apply(change, policy)
+    }
+  }
+
+  is_in_force = latest is some(Decision { at, end }) and at != end and attempt_at < end
+  state.has_live_exemption(scope, attempt_at, policy) == is_in_force
+}
+
+fn Scope.names(self, person: Person) -> Bool {
+  @sender == person.as_sender or @recipient == person.as_recipient
+}
