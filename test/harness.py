@@ -61,7 +61,7 @@ def send_all(commands, resend_after=1):
             continue
         if in_flight.pop(signature, None):
             resends = 0
-            words = [outcome] if outcome == b"DEFER" else [outcome, *detail]
+            words = [outcome] if outcome in (b"DEFER", b"EXEMPTED") else [outcome, *detail]
             outcomes[b" ".join(words).decode()] += 1
 
 

@@ -1,6 +1,6 @@
 #!/usr/bin/env python3
 """Tries the built server with real sockets and files: a load, a kill, an erasure, the largest
-datagrams, file modes and full memory. SENDERS sets the size of the load."""
+datagrams, many exemptions, file modes and full memory. SENDERS sets the size of the load."""
 import hmac
 import itertools
 import os
@@ -12,6 +12,7 @@ import time
 from harness import DELAY, PSEUDONYM_KEY, expect, running_server, send_all, sign
 
 SENDERS = int(os.environ.get("SENDERS", 20_000))
+EXEMPTIONS = 100_000
 MAX_DATAGRAM_SIZE = 8192
 
 
@@ -21,6 +22,13 @@ def load(count):
         recipient = b"ann" if i % 2 else b"user%d" % i
         yield b"CHECK\t10.%d.%d.1\tsender%d@far.test\t%s@example.ch" % (
             i >> 8 & 255, i & 255, i, recipient)
+
+
+def exemptions(count):
+    """Half of these name Ann, and none covers the load."""
+    for i in range(count):
+        recipient = b"ann@example.ch" if i % 2 else b"*"
+        yield b"EXEMPT\t*\t@bank%d.test\t%s\t600" % (i, recipient)
 
 
 def padded_attempt(filler, size):
@@ -83,6 +91,51 @@ def test_load():
         expect_private_files()
 
 
+def seconds_for_verdicts(what):
+    """Times the usual load, and then the longest addresses, with as many labels as fit."""
+    labels = b"a." * 2010
+    longest = [b"CHECK\t192.0.2.1\tbo%d@%stest\tann@%sch" % (i, labels, labels) for i in range(200)]
+    began = time.monotonic()
+    expect(f"verdicts {what}", load(5000), {"DEFER": 5000})
+    for attempt in longest:
+        assert send_all([attempt]) == {"DEFER": 1}
+    return time.monotonic() - began
+
+
+def test_exemptions():
+    with running_server():
+        with_none = seconds_for_verdicts("with no exemptions")
+    shutil.rmtree("data")
+
+    with running_server():
+        expect("exemptions", exemptions(EXEMPTIONS), {"EXEMPTED": EXEMPTIONS})
+        # To go through them all for each verdict would take far longer than this allows.
+        assert seconds_for_verdicts("with exemptions") < 10 * with_none + 2
+
+        domain = b"a." * 9 + b"x" * 8000
+        expect("largest exemption", [b"EXEMPT\t*\t@%s\t*\t600" % domain], {"EXEMPTED": 1})
+
+    with running_server():
+        covered = [b"CHECK\t192.0.2.1\tbo@%s\tann@example.ch" % name
+                   for name in [b"em.bank1.test", b"bank2.test", b"b." + domain]]
+        expect("covered mail after a kill", covered, {"ACCEPT exempt": 3})
+        assert not files_have(b"bank") and not files_have(b"example")
+        expect_erasure(b"ann@example.ch")
+        expect("after the erasure", covered, {"DEFER": 1, "ACCEPT exempt": 2})
+
+
+def test_memory_full_of_exemptions():
+    with running_server(STET_MEMORY="64M"):
+        requests = exemptions(1_000_000)
+        while (outcomes := send_all(itertools.islice(requests, 1000))) != {"ERROR unsaved": 1000}:
+            assert outcomes and set(outcomes) <= {"EXEMPTED", "ERROR unsaved"}, outcomes
+        covered = [b"CHECK\t192.0.2.1\tbo@bank0.test\turs@example.ch"]
+        expect("covered mail", covered, {"ACCEPT exempt": 1})
+        expect("withdrawal", [b"EXEMPT\t*\t@bank0.test\t*\t0"], {"EXEMPTED": 1})
+        expect_erasure(b"ann@example.ch")
+        expect("with room again", covered, {"DEFER": 1})
+
+
 def test_full_memory():
     with running_server(STET_MEMORY="64M"):
         senders = load(1_000_000)
@@ -92,6 +145,6 @@ def test_full_memory():
         expect("with room again", [b"CHECK\t192.0.2.1\tbo@far.test\turs@example.ch"], {"DEFER": 1})
 
 
-for test in [test_load, test_full_memory]:
+for test in [test_load, test_exemptions, test_memory_full_of_exemptions, test_full_memory]:
     test()
     shutil.rmtree("data")
