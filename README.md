@@ -1,5 +1,5 @@
 # Forgetful greylisting verdicts
-A UDP policy server for mail servers. It's given a connecting address, a sender and a recipient, and answers "accept" or "try later". An unfamiliar sender waits five minutes, a network whose senders keep retrying properly stops waiting, and everything is forgotten on schedule. It saves no addresses, only keyed hashes of them.
+A UDP policy server for mail servers. It's given a connecting address, a sender and a recipient, and answers "accept" or "try later". An unfamiliar sender waits five minutes, a network whose senders keep retrying properly stops waiting, chosen mail can be exempted for a while, and everything is forgotten on schedule. It saves no addresses, only keyed hashes of them.
 
 ## Running it
 Build it with `stet release`. Then, in bash:
@@ -33,16 +33,17 @@ The two keys have to be different secrets, or every mail server could tell whose
 | `--pools FILE` | none | Each pool's name and ranges. Any server of a pool may retry for another. Outside a pool, a network is an IPv4 /24 or an IPv6 /64 |
 | `--delay` | 5m | How long after its first attempt a sender may retry |
 | `--retry-window` | 2d | How long after its first attempt a retry is recognized |
-| `--retention` | 30d | How long a successful retry is remembered |
+| `--retention` | 30d | How long a successful retry is remembered, and the longest that an exemption lasts |
 | `--trust-after` | 5 | How many remembered retries, each for a different sender and recipient pair, make a network trusted |
 | `--tolerance` | 1m | How far a request's time may be from this machine's clock. It has to be under half the delay |
 
-A million records take about 500 MB of memory. If you limit that with `STET_MEMORY`, allow at least `64M`, since with less there may be no room to remove records once it's full. On a development machine it saved 30,000 verdicts a second.
+A million records take about 500 MB of memory, and 100,000 exemptions about 25 MB. If you limit that with `STET_MEMORY`, allow at least `64M`, since with less there may be no room to remove records once it's full. On a development machine it saved about 30,000 verdicts a second, with 100,000 exemptions or none.
 
 ## The protocol
 A request is one datagram of up to 8,192 bytes, and its fields are separated by tabs. Datagrams aren't encrypted, so keep them on a private network.
 
     SIGNATURE  TIME  CHECK  CLIENT_IP  SENDER  RECIPIENT
+    SIGNATURE  TIME  EXEMPT  CLIENT  SENDER  RECIPIENT  SECONDS
     SIGNATURE  TIME  ERASE  ADDRESS
 
 - SIGNATURE is the HMAC-SHA-256, in hex, of all that follows the first tab, apart from an optional final newline. A datagram that's too long or wrongly signed gets no reply.
@@ -58,15 +59,50 @@ The reply is the request's signature, a tab, one of these and a newline:
 |-|-|
 | `DEFER` `SECONDS` | Try later: that long after TIME |
 | `ACCEPT` `retried`, `known` or `trusted` | This is a proper retry, or there was one earlier, or the network is trusted |
+| `ACCEPT` `exempt` | The mail would have been deferred, but an exemption covers it. Nothing is saved for it |
 | `ACCEPT` `unsaved` | The verdict couldn't be saved, so the mail is let through |
-| `ERASED` | The address's records are gone, from the files too. That can take seconds |
+| `EXEMPTED` `END` | The request that decides this exemption is saved, and ends then, in Unix seconds |
+| `ERASED` | The address's records and exemptions are gone, from the files too. That can take seconds |
 | `ERROR` `stale` | TIME is further from this machine's clock than the tolerance |
 | `ERROR` `malformed` | The request can't be read |
-| `ERROR` `unsaved` | The erasure didn't finish, so ask again |
+| `ERROR` `unsaved` | The exemption wasn't saved, or the erasure didn't finish, so ask again |
 
 A mail server that gets an error or no reply should accept the mail.
 
-Nothing remembers who was erased, so a late copy of a `CHECK` may make a new record after `ERASED`. **To be sure that someone is forgotten,** close the mailbox, wait twice the tolerance (two minutes by default), and then erase.
+Nothing remembers who was erased, so a late copy of a `CHECK` or an `EXEMPT` may make a new record after `ERASED`. **To be sure that someone is forgotten,** close the mailbox, stop sending exemptions that name it, wait twice the tolerance (two minutes by default), and then erase.
+
+## Exemptions
+With `ask` from above:
+
+```bash
+ask EXEMPT '*' '*' postmaster@ 999999999      # postmaster at any domain, for the whole retention
+ask EXEMPT '*' '*' urs@example.ch 999999999   # a customer who wants no greylisting
+ask EXEMPT '*' @bank.test ann@example.ch 900  # Ann's sign-in code, for 15 minutes
+ask EXEMPT '*' '*' urs@example.ch 0           # withdraws Urs's exemption
+```
+
+**A lasting exemption has to be sent again before it ends,** with a new TIME, since none outlasts the retention. A daily job will do.
+
+**Senders can be forged.** An exemption for `@bank.test` lets in anyone who claims to be the bank. So keep one like that short, name its recipient, and give a CLIENT if you know it.
+
+An exemption covers the mail that matches all three fields:
+
+| Form | Field | It matches |
+|-|-|-|
+| `*` | any | Anything |
+| An IP address | CLIENT | Its whole network or pool |
+| An address | SENDER, RECIPIENT | That address, by the usual rules of spelling for that side |
+| Nothing, or `<>` | SENDER | The empty sender |
+| `@DOMAIN` | SENDER, RECIPIENT | Any address at that domain or under it. It has one to ten labels, none empty |
+| `NAME@` | RECIPIENT | That mailbox name at any domain, or with none |
+
+- Brackets and white space around SENDER and RECIPIENT are ignored. Any other form, or use of `*`, gets `ERROR malformed`. These forms mean nothing special in a `CHECK` or an `ERASE`.
+- SECONDS has one to nine digits. The exemption ends that long after TIME, or the retention after it if that's sooner. It covers each `CHECK` that's dated before its end, but with a SECONDS of 0 it covers nothing.
+- Requests whose three fields mean the same are about one exemption. The latest TIME decides, and in a tie the one that ends first. So to bring back or lengthen one, use a later TIME, and look at the END that you get.
+- Any one exemption is enough, so withdrawing a narrow one makes no hole in a wide one.
+- An erasure removes the exemptions that have that whole address as their SENDER or RECIPIENT, and no others.
+
+Data from before exemptions still opens, but an earlier version won't open it again.
 
 ## What's proved
 The proofs take the libraries on trust: the store's tables, indexes and saving, and the HMAC. They're about calls that don't panic, and times within 5,000 years of 1970.
@@ -74,8 +110,8 @@ The proofs take the libraries on trust: the store's tables, indexes and saving, 
 **Verdicts,** for a request that isn't stale:
 - An early retry leaves the waiting period as it is, and further mail doesn't renew a known sender's record.
 - A retry after the delay and within the window is accepted, and so is a sender who waits just as long as it was told to.
-- Early retries, copies of a `CHECK`, sweeps and other people's mail can't spoil that retry. Nor can an erasure, unless it's of that recipient or of an address that counts as that sender. That assumes that the policy stays the same, the clock isn't set back, and no attempt from after the window overtakes it.
-- Unless its network is trusted, nobody is accepted without such a retry within the retention period. The exception is `ACCEPT unsaved`, which is only given when saving has failed.
+- Early retries, copies of a `CHECK`, sweeps, exemptions and other people's mail can't spoil that retry. Nor can an erasure, unless it's of that recipient or of an address that counts as that sender. That assumes that the policy stays the same, the clock isn't set back, and no attempt from after the window overtakes it.
+- Unless its network is trusted, nobody is accepted without such a retry within the retention period. The exceptions are `ACCEPT exempt`, and `ACCEPT unsaved`, which is only given when saving has failed.
 - A trusted network is never deferred.
 - A request is judged at its own time, by the policy in the flags.
 
@@ -83,18 +119,26 @@ The proofs take the libraries on trust: the store's tables, indexes and saving, 
 - A network is trusted exactly when `--trust-after` of its sender and recipient pairs have a successful retry within the retention period. That's proved for a `--trust-after` of up to 20.
 - Once a verdict is saved, no copy of its request adds to any network's successful retries, whatever requests, sweeps and erasures come in between. That assumes that the policy stays the same and the clock isn't set back.
 
+**Exemptions:**
+- A verdict is `exempt` exactly when the mail would have been deferred and a saved exemption that's in force matches it. No other verdict is changed. Finding the domains and the name that an address may be matched by is only tested.
+- An `exempt` verdict changes nothing in the state, so it earns no trust.
+- An exemption is never in force for a `CHECK` that's dated its length or more after it, or the current retention or more.
+- Each `EXEMPTED` gives the end of the latest request for that exemption so far, or in a tie the one that ends first. That request alone says whether it's in force, and a withdrawal never is. That holds in any order, with any copies, sweeps and other requests in between, apart from an erasure of an address that it names. It assumes that the policy stays the same, the retention is at most 1,000 years, and the clock isn't set back.
+- `EXEMPTED` is only given once that's saved. A stale request changes no exemption, and a fresh one is only refused if it can't be saved.
+
 **Expiry:**
 - A sweep removes only the records that are further from the clock than their lifetime and the tolerance. No request that's fresh at that time would get another verdict without them.
+- It removes only the exemptions that ended more than the tolerance ago, or are dated further ahead than their lifetime and three times the tolerance. None of those could cover or overrule a request that's fresh at that time.
 - A sweep that succeeds has gone on until a batch left none of those.
 
 **Erasure:**
-- It looks for the hashes of the same spellings that a `CHECK` saves for that address, as a recipient and as a sender, and it removes no other records.
-- `ERASED` comes only after a saved batch has left none of them, and a rewrite of the files has then succeeded: its own, or one that the server's ledger of rewrites shows. A `CHECK` that overlaps the erasure, or a late copy of one, may make a new record.
+- It looks for the hashes of the same spellings that a `CHECK` or an `EXEMPT` saves for that address, as a recipient and as a sender, and it removes no other records or exemptions.
+- `ERASED` comes only after a saved batch has left none of them, and a rewrite of the files has then succeeded: its own, or one that the server's ledger of rewrites shows. A `CHECK` or an `EXEMPT` that overlaps the erasure, or a late copy of one, may make a new record.
 - A rewrite is numbered before it begins, and only entered in the ledger once it has succeeded. From the server's start, and in whatever order erasures take those steps, the ledger only lets an erasure rely on a rewrite that began after its removal.
 - A stale erasure removes nothing, and a fresh one is only refused if it can't be finished.
 
 **Signatures:**
-- A datagram gets a reply, a verdict or an erasure only if its first field is the HMAC, under REQUEST_KEY, of all that follows the first tab, apart from a final newline. What's carried out is what was read from those bytes, and the reply is worded from what came of it.
+- A datagram gets a reply, a verdict, an exemption or an erasure only if its first field is the HMAC, under REQUEST_KEY, of all that follows the first tab, apart from a final newline. What's carried out is what was read from those bytes, and the reply is worded from what came of it.
 
 **Keys:**
 - The server doesn't open its data or listen until REQUEST_KEY has rejected a signature that PSEUDONYM_KEY made, so the two aren't one secret.
@@ -105,10 +149,11 @@ The proofs take the libraries on trust: the store's tables, indexes and saving, 
 ## What's only tested
 - Reading a request's fields, accepting every right signature, and wording the reply.
 - Finding a client's pool, and giving each address one spelling: that brackets and white space around it are ignored, which other spellings are one mailbox, and which bounce addresses are one sender. The proofs take those answers as they come, and take it that each name has one hash of its own.
+- Which form an exemption's fields have, and which client, domain or name it's saved under. That a longer retention doesn't lengthen it. That verdicts stay quick with 100,000 exemptions and the longest addresses.
 - Trust with a `--trust-after` of over 20. That's counted in a faster way, which tells networks apart by 64 bits of their hashes.
 - Overlapping erasures in the running server. The proofs cover each erasure's steps, and every order of those steps on one ledger, but take it that the server's tasks share that ledger a step at a time. That erasures don't hold verdicts up is tested by slow/erasures.py, which has to be run by hand.
-- That a sweep runs every minute, and that verdicts and sweeps are given the machine's time.
-- That records are hashed with PSEUDONYM_KEY, that two different secrets are accepted, and the exit code and message for one.
+- That a sweep runs every minute, and that verdicts, exemptions and sweeps are given the machine's time.
+- That records and exemptions are hashed with PSEUDONYM_KEY, that another key is refused while there are any, that two different secrets are accepted, and the exit code and message for one.
 - That no address or key reaches the disk or the log, that the files are private, and that an erased or expired record's hash leaves them.
 - Restarts, crashes, power failures, a full disk, full memory and requests that overlap.
 
