@@ -48,6 +48,9 @@ pub fn judge(record: Record?, is_trusted: Bool, at: Moment, policy: Policy) -> V
       and (found.stage is :passed or policy.delay <= at - found.since < policy.retry_window)
   }
 
+  // **Exemptions** are left to the caller, which only looks for one if the mail would wait.
+  claim result is not :exempt
+
   // **A trusted network** never waits.
   claim if is_trusted { result.wait() is none }
 

@@ -348,6 +348,7 @@ fn State.remove_overdue_exemptions(edit self, now: Moment, policy: Policy, limit
 
   var removed = 0
   for done, lapse in Lapse.all {
+    // Every lapse makes an exemption overdue, and each overdue one has at least one of them.
     invariant @has_only_lost_overdue_exemptions(old self, now, policy)
     invariant if removed > 0 { @has_lost_a_record(old self) }
     invariant removed >= limit or every earlier in Lapse.all[..done] {
