@@ -1,8 +1,8 @@
 # Notes
 
 ## Open questions
-1. What is an exemption's lifetime, for the rules on wrong clocks? It's taken to be how long the exemption lasts, and not the retention. Otherwise a ten-minute exemption from clocks that were a week fast would last a week, and couldn't be withdrawn. Twice the tolerance is added, since right clocks may date a `CHECK` that long before an exemption.
-2. Does raising the retention lengthen an exemption that the old retention cut short? It's taken not to, so that none outlasts the end that was first confirmed for it. That's an exception to a changed policy applying to saved records.
+1. Should mail that's accepted as `exempt` renew a record that's still waiting? Renewal was asked for whenever a `CHECK` is accepted, but rule 12 says that exempt mail leaves no trace. Rule 12 is kept, so it renews nothing. Otherwise a sender who was let in once by a short exemption, which can be forged, could stay known for good.
+2. Should a renewal keep a network trusted? It's taken not to, since networks earn trust by successful retries. Regular correspondents no longer retry each month, so a network now needs other senders' retries to stay trusted.
 
 ## Rules that must always hold
 1. Mail from an unfamiliar sender on an untrusted network is deferred, if that can be saved and no exemption covers it.
@@ -18,10 +18,15 @@
 11. The latest request for an exemption decides, in whatever order and however often requests arrive, unless an erasure comes between them.
 12. Mail that's accepted as exempt leaves no trace, and never earns trust.
 13. No exemption outlasts the retention, or the erasure of an address that it names.
+14. A known sender whose mail is always less than the retention apart never waits again, unless its record is erased. Only mail whose renewal was saved counts.
+15. A known sender who stops writing is forgotten one retention period after its latest mail.
 
 ## Other rules
-- The policy is set by flags. By default a sender waits 5 minutes, has 2 days to retry, and is then remembered for 30 days.
-- Further mail renews nothing. So a regular correspondent is deferred again once in every retention period, unless its network is trusted.
+- The policy is set by flags. By default a sender waits 5 minutes, has 2 days to retry, and is then remembered for 30 days after its latest mail.
+- Mail that's accepted as `known` or `trusted` renews its own record, if that hasn't expired, and makes none. The latest TIME counts. Deferred, exempt and unsaved mail renews nothing.
+- A waiting sender whose mail is accepted as `trusted` is known from then on. So its retry gets `ACCEPT known`, and adds no trust. If that mail is dated before the first attempt, the sender is still known until the retry window closes, for rule 3.
+- A retry counts toward trust for the retention after its own TIME, and is then swept, even if its record has been renewed.
+- A `CHECK` that's dated after its record's end is deferred, even if it has overtaken one that would have renewed the record.
 - Mail whose verdict can't be saved, as when the disk or memory is full, is accepted.
 - The protocol is the server's own (README.md). Each mail server needs a small adapter, and a clock that's right to within the tolerance.
 - Nothing remembers who was erased. So a `CHECK` that arrives after an erasure may make a new record, even if it's a late copy of an earlier one, and a late copy of an `EXEMPT` may be carried out again.
@@ -35,7 +40,6 @@
 - A record that an earlier version saved with brackets or white space around an address can't be matched or erased by that address, and is left to expire.
 - A sender's words that have digits are ignored if `bounce`, `bounces` or `return` is a word of its local part or the first label of its domain. A local part with a word of 16 or more hex digits is ignored altogether.
 - Where pools overlap, the narrowest range wins. The same range in two pools is refused, even if one has its IPv4-mapped form. Renaming a pool makes it a new network.
-- Mail that's accepted as `trusted` or `known` leaves no trace.
 - An erasure removes the trust that its records gave. It doesn't remove the mail received by other addresses that count as the same sender.
 - Erasures that overlap share rewrites of the files, and verdicts go on meanwhile. But if more are waiting than the server has workers, which is usually at least 512, new requests wait for a rewrite to end.
 - A rewrite needs room for a second copy of the files. On a full disk an erasure gets `ERROR unsaved`, and expired records stay in the files.
@@ -43,8 +47,8 @@
 - If the clock is set back by up to a minute, a `CHECK` or an `EXEMPT` goes by the old time until the clock has caught up. So with a short tolerance, it may get `ERROR stale` meanwhile.
 - The data folder and its files are created private to the server's user, whatever the umask.
 - Backups and freed disk blocks are beyond an erasure's reach, so don't back the data up, and encrypt the disk.
-- A changed policy applies to the records that are already saved, but a longer retention doesn't lengthen an exemption.
-- A record that's dated further ahead than its lifetime, by clocks that were wrong, counts as expired. For an exemption that's its length and twice the tolerance, and a new request then replaces it. One that's dated less far ahead still decides against requests with an earlier TIME.
+- A changed policy applies to the records that are already saved, but raising the retention doesn't lengthen an exemption.
+- A record that's dated further ahead than its lifetime, by clocks that were wrong, counts as expired. An exemption's lifetime is its length and twice the tolerance, and a new request replaces one that's further ahead. One that's dated less far ahead still decides against requests with an earlier TIME.
 - The server won't start with a new PSEUDONYM_KEY while it has records or exemptions. To change the key, delete the data folder.
 - An exemption is a record, and is swept and erased like one. One that has ended or was withdrawn is kept for the tolerance, so that no late copy of an earlier request can undo that. A copy still could if the tolerance were then raised, or the clock set back.
 - An exemption's SENDER or RECIPIENT is cut at its last `@`, as an address is. It's `@DOMAIN` if nothing comes before that, `NAME@` if nothing comes after it, and otherwise an address.
