@@ -4,11 +4,14 @@
 // datagram arrives. A copy has the same time as its original, so it can't pass for a later retry.
 import ./policy { Policy }
 
-pub type Stage = waiting | passed
+// A sender is known once its record has passed or been renewed. A renewed record keeps the time of
+// its successful retry, if it had one, since its network's trust goes by that and not by its mail.
+pub type Stage = waiting | passed | renewed(retried_at: Moment?)
 
 // All that's remembered of a relationship. `since` is the time of the first attempt while it's
-// waiting, and the time of the successful retry once it has passed.
+// waiting, of the successful retry once it has passed, and of the latest mail once it's renewed.
 pub data Record { stage: Stage, since: Moment }
+  where stage is not :renewed(some(retried_at)) or retried_at < since
 
 pub type Verdict =
   | first_attempt(wait: Duration)
@@ -21,7 +24,15 @@ pub type Verdict =
 pub fn Stage.lifetime(self, policy: Policy) -> Duration {
   match self {
     :waiting => policy.retry_window
-    :passed => policy.retention
+    :passed | :renewed(_) => policy.retention
+  }
+}
+
+pub fn Record.retried_at(self) -> Moment? {
+  match @stage {
+    :waiting => none
+    :passed => @since
+    :renewed(retried_at) => retried_at
   }
 }
 
@@ -29,6 +40,23 @@ pub fn Stage.lifetime(self, policy: Policy) -> Duration {
 // count, or its sender would have to wait until that date.
 pub fn Record.is_live(self, at: Moment, policy: Policy) -> Bool {
   (at - @since).abs() < @stage.lifetime(policy)
+}
+
+// Whether this counts toward its network's trust.
+pub fn Record.has_live_retry(self, at: Moment, policy: Policy) -> Bool {
+  @is_live(at, policy) and @retried_at() is some(retry) and (at - retry).abs() < policy.retention
+}
+
+// Returns what this becomes when its mail is accepted at `at`, or none if that changes nothing.
+fn Record.renewal(self, at: Moment, policy: Policy) -> Record? {
+  if not @is_live(at, policy) { return none }
+  if @stage is :waiting {
+    // Mail may be dated before the first attempt, and mustn't cut the retry window short.
+    since = max(at, @since - (policy.retention - policy.retry_window))
+    return Record { stage: :renewed(none), since }
+  }
+
+  if at > @since { Record { stage: :renewed(@retried_at()), since: at } } else { none }
 }
 
 // Whether a sweep at `now` has to remove this record.
@@ -41,11 +69,11 @@ pub spec fn Record.is_overdue(self, now: Moment, policy: Policy) -> Bool {
 // network is trusted by now, since it's evidence that will keep the network so.
 pub fn judge(record: Record?, is_trusted: Bool, at: Moment, policy: Policy) -> Verdict {
   // **Strangers wait.** Mail is accepted only from a trusted network, or with a live record that
-  // has passed or has waited long enough.
+  // is known or has waited long enough.
   claim if not is_trusted and result.wait() is none {
     record is some(found)
       and at - found.since < policy.retention
-      and (found.stage is :passed or policy.delay <= at - found.since < policy.retry_window)
+      and (found.stage is not :waiting or policy.delay <= at - found.since < policy.retry_window)
   }
 
   // **Exemptions** are left to the caller, which only looks for one if the mail would wait.
@@ -57,29 +85,47 @@ pub fn judge(record: Record?, is_trusted: Bool, at: Moment, policy: Policy) -> V
   // **Proper retries** are accepted, and nothing else counts as one.
   claim (result is :proper_retry) == is_proper_retry(record, at, policy)
 
+  spec after = result.record_after(record, at, policy)
+
   // **Only a proper retry passes,** and a new record has the time of the attempt that made it.
-  claim result.record_after(record, at) == record
-    or result.record_after(record, at) == Record {
+  claim after == record
+    or after == Record {
       stage: if is_proper_retry(record, at, policy) { :passed } else { :waiting },
       since: at,
     }
+    or (result is :known | :trusted and after?.stage is some(:renewed(_)))
 
-  // **Early retries** leave the record as it is.
+  // **A renewal** needs a record that hasn't expired, and neither adds a retry nor moves one.
+  claim if result is :known | :trusted {
+    if record is some(found) and found.is_live(at, policy) {
+      after is some(kept) and kept.stage is not :waiting and kept.retried_at() == found.retried_at()
+    } else {
+      after == record
+    }
+  }
+
+  // **Early retries** leave the record as it is, unless they're accepted. Then the sender is known
+  // for the retention after that mail, or until the window closes if that's later.
   claim if record is some(found)
       and found.stage is :waiting
       and -policy.retry_window < at - found.since < policy.delay {
-    result.record_after(record, at) == record
+    if is_trusted {
+      after is some(Record { stage: :renewed(none), since })
+        and since == max(at, found.since - (policy.retention - policy.retry_window))
+    } else {
+      after == record
+    }
   }
 
-  // **A known sender** is accepted for the whole retention, and its mail doesn't renew its record.
+  // **A known sender** is accepted for the whole retention, which then runs from its latest mail.
   claim if record is some(found)
-      and found.stage is :passed
-      and 0s <= at - found.since < policy.retention {
-    result is :known and result.record_after(record, at) == record
+      and found.stage is not :waiting
+      and -policy.retention < at - found.since < policy.retention {
+    result is :known and after?.since == max(at, found.since)
   }
 
   if record is some(found) and found.is_live(at, policy) {
-    if found.stage is :passed { return :known }
+    if found.stage is not :waiting { return :known }
     waited = at - found.since
     if waited >= policy.delay { return :proper_retry }
     if not is_trusted { return :early_retry(policy.delay - waited) }
@@ -92,11 +138,12 @@ pub fn judge(record: Record?, is_trusted: Bool, at: Moment, policy: Policy) -> V
 pub fn Verdict.is_deferral(self) -> Bool { self is :first_attempt(_) | :early_retry(_) }
 
 // Returns the record that replaces the old one, or none if this verdict leaves it as it is.
-pub fn Verdict.new_record(self, at: Moment) -> Record? {
+pub fn Verdict.new_record(self, before: Record?, at: Moment, policy: Policy) -> Record? {
   match self {
     :first_attempt(_) => Record { stage: :waiting, since: at }
     :proper_retry => Record { stage: :passed, since: at }
-    :early_retry(_) | :known | :trusted | :exempt => none
+    :known | :trusted => (try before).renewal(at, policy)
+    :early_retry(_) | :exempt => none
   }
 }
 
@@ -108,8 +155,8 @@ pub spec fn Verdict.wait(self) -> Duration? {
   }
 }
 
-pub spec fn Verdict.record_after(self, before: Record?, at: Moment) -> Record? {
-  if @new_record(at) is some(record) { record } else { before }
+pub spec fn Verdict.record_after(self, before: Record?, at: Moment, policy: Policy) -> Record? {
+  if @new_record(before, at, policy) is some(record) { record } else { before }
 }
 
 pub spec fn is_proper_retry(record: Record?, at: Moment, policy: Policy) -> Bool {
@@ -131,7 +178,7 @@ pub proof fn waiting_as_told_works(
   require judge(record, false, at, policy).wait() == retry_at - at
 
   claim judge(
-    judge(record, false, at, policy).record_after(record, at),
+    judge(record, false, at, policy).record_after(record, at, policy),
     is_trusted,
     retry_at,
     policy,
@@ -153,7 +200,7 @@ pub proof fn overdue_record_is_not_needed(
   claim judge(record, is_trusted, at, policy) == judge(none, is_trusted, at, policy)
 
   // Nor does it count toward its network's trust.
-  claim if record.stage is :passed { (at - record.since).abs() >= policy.retention }
+  claim not record.has_live_retry(at, policy)
 }
 
 // What can happen to a record. It's removed when it expires, or is erased.
@@ -163,7 +210,7 @@ pub type Event = arrival(Arrival) | removal
 spec fn record_after_event(record: Record?, event: Event, policy: Policy) -> Record? {
   match event {
     :arrival(Arrival { at, now, is_trusted }) => if policy.is_fresh(at, now) {
-      judge(record, is_trusted, at, policy).record_after(record, at)
+      judge(record, is_trusted, at, policy).record_after(record, at, policy)
     } else {
       record
     }

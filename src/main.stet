@@ -78,7 +78,7 @@ data Options is cli.Cli {
   pools: cli.File?,              // a JSON file with each server pool's name and ranges
   delay: Duration = 5m,          // how long an unfamiliar sender has to wait
   retry_window: Duration = 48h,  // how long after a first attempt a retry is recognized
-  retention: Duration = 720h,    // how long a successful retry is remembered
+  retention: Duration = 720h,    // how long a retry, or a known sender's latest mail, counts
   trust_after: RetryCount = 5,   // how many remembered retries make a network trusted
   tolerance: Duration = 1m,      // how far a request's time may be from this machine's clock
 }

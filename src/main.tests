@@ -792,11 +792,15 @@ test "the window opens after --delay, and closes after --retry-window" {
 test "a sender is known, and its network trusted, for as long as --retention says" {
   retention = each(day * 3, day * 90)
   with_server("--retention {retention} --trust-after 1", () => {
+    expect ask(from: "quiet@far.test") == "DEFER 300"
     pass(["bo@far.test"])
+    expect ask(from: "quiet@far.test") == "ACCEPT retried"
     move_clock(retention - 2s)
     expect ask() == "ACCEPT known" and ask(from: "new@far.test") == "ACCEPT trusted"
     move_clock(2s)
-    expect ask() == "DEFER 300" and ask(from: "new@far.test") == "DEFER 300"
+    expect ask(from: "quiet@far.test") == "DEFER 300" and ask(from: "new@far.test") == "DEFER 300"
+    move_clock(retention - 2s)
+    expect ask() == "DEFER 300"
   })
 }
 
@@ -1230,5 +1234,147 @@ test "an exemption that's dated further ahead than a lowered retention is swept"
     start(places + ["--retention", "7d"])
     wait(1s)
     expect exemption_count() == 0
+  })
+}
+
+const one_day = 86_400
+
+// Sends mail at its own time.
+fn ask_at(
+  time: Int,
+  client: Str = "192.0.2.1",
+  from: Str = "bo@far.test",
+  to: Str = "ann@example.ch",
+) -> Text {
+  move_clock_to(time)
+  send(sign("{time}\tCHECK\t{client}\t{from}\t{to}"))
+}
+
+// Makes the usual sender known to these recipients, and returns the time of its retries.
+fn become_known(recipients: [Str] = ["ann@example.ch"]) -> Int {
+  p = unix_time() + 300
+  for to in recipients { expect ask_at(p - 300, to: to) == "DEFER 300" }
+  for to in recipients { expect ask_at(p, to: to) == "ACCEPT retried" }
+  p
+}
+
+test "a weekly newsletter never waits again" {
+  with_server(() => {
+    p = become_known()
+    for days in 7..=182 by 7 { expect ask_at(p + days * one_day) == "ACCEPT known" }
+  })
+}
+
+test "a sender is known for the retention after its latest mail, even after a crash" {
+  with_server(() => {
+    p = become_known()
+    expect ask_at(p + 20 * one_day) == "ACCEPT known"
+    if each(false, true) { kill() } else { power_loss() }
+    start([])
+    if each(false, true) {
+      expect ask_at(p + 50 * one_day - 1) == "ACCEPT known"
+    } else {
+      expect ask_at(p + 50 * one_day) == "DEFER 300"
+      expect ask_at(p + 50 * one_day + 300) == "ACCEPT retried"
+    }
+  })
+}
+
+test "mail that was overtaken doesn't shorten a renewal" {
+  with_server(() => {
+    p = become_known()
+    expect ask_at(p + 20 * one_day) == "ACCEPT known"
+    move_clock(10s)
+    expect ask_at(p + 20 * one_day - 30) == "ACCEPT known"
+    expect ask_at(p + 50 * one_day - 1) == "ACCEPT known"
+  })
+}
+
+test "mail renews its own record, under any spelling, and no other" {
+  with_server(() => {
+    p = become_known(["ann@example.ch", "urs@example.ch"])
+    expect ask_at(p + 20 * one_day, "192.0.2.77", "prvs=0002bbbbbb=Bo@far.test") == "ACCEPT known"
+    expect ask_at(p + 40 * one_day) == "ACCEPT known"
+    expect ask_at(p + 40 * one_day, to: "urs@example.ch") == "DEFER 300"
+  })
+}
+
+test "trusted mail makes a waiting sender known, and leaves no record of a new one" {
+  with_server("--trust-after 1", () => {
+    p = unix_time() + 300
+    expect ask_at(p - 300) == "DEFER 300"
+    expect ask_at(p - 100, from: "cy@far.test") == "DEFER 300"
+    expect ask_at(p) == "ACCEPT retried"
+    for (time, reply) in [(p + 10, "ACCEPT trusted"), (p + 20, "ACCEPT known")] {
+      expect ask_at(time, from: "cy@far.test") == reply
+      expect ask_at(time, from: "di@far.test") == "ACCEPT trusted"
+    }
+
+    expect files_have_pseudonym("cy@far.test") and not files_have_pseudonym("di@far.test")
+    expect record_count() == 2
+  })
+}
+
+test "a renewed record is swept once it has expired" {
+  with_server(() => {
+    p = become_known()
+    expect ask_at(p + 20 * one_day) == "ACCEPT known"
+    move_clock_to(p + 50 * one_day - 120)
+    wait(2m)
+    expect record_count() == 1 and files_have_pseudonym("ann@example.ch")
+    wait(2m)
+    expect record_count() == 0
+    wait(1h)
+    expect not files_have_pseudonym("ann@example.ch")
+  })
+}
+
+test "an erasure removes a renewed record" {
+  address = each("ann@example.ch", "bo@far.test")
+  with_server(() => {
+    p = become_known()
+    expect ask_at(p + 20 * one_day) == "ACCEPT known"
+    move_clock_to(p + 40 * one_day)
+    expect files_have_pseudonym(address)
+    expect erase(address) == "ERASED"
+    expect not files_have_pseudonym(address)
+    expect ask() == "DEFER 300"
+  })
+}
+
+test "a renewal neither ends a network's trust nor lengthens it" {
+  with_server("--trust-after 1", () => {
+    p = become_known()
+    for days in [10, 20] { expect ask_at(p + days * one_day) == "ACCEPT known" }
+    expect ask_at(p + 30 * one_day - 1, from: "new@far.test") == "ACCEPT trusted"
+    expect ask_at(p + 30 * one_day, from: "new@far.test") == "DEFER 300"
+    expect ask_at(p + 30 * one_day) == "ACCEPT known"
+  })
+}
+
+test "a copy of a first attempt earns no trust, though it's accepted as trusted" {
+  with_server("--trust-after 1", () => {
+    expect ask(to: "urs@example.ch") == "DEFER 300"
+    move_clock(5m)
+    first = attempt()
+    expect send(first) == "DEFER 300"
+    expect ask(to: "urs@example.ch") == "ACCEPT retried"
+    expect send(first) == "ACCEPT trusted" and send(first) == "ACCEPT known"
+    expect erase("urs@example.ch") == "ERASED"
+    move_clock(5m)
+    expect ask() == "ACCEPT known"
+    expect ask(from: "new@far.test") == "DEFER 300"
+  })
+}
+
+test "exempt mail doesn't make a waiting sender known, but a known sender's mail still renews" {
+  with_server(() => {
+    p = become_known()
+    expect ask_at(p, from: "cy@far.test") == "DEFER 300"
+    expect exempt("* * * 100", p) == "EXEMPTED {p + 100}"
+    for time in [p + 10, p + 20] { expect ask_at(time, from: "cy@far.test") == "ACCEPT exempt" }
+    expect ask_at(p + 20) == "ACCEPT known"
+    expect ask_at(p + 100, from: "cy@far.test") == "DEFER 200"
+    expect ask_at(p + 30 * one_day + 19) == "ACCEPT known"
   })
 }

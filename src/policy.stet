@@ -5,7 +5,7 @@ pub data Policy {
   tolerance: Duration,      // how far the time in a request may be from this server's clock
   delay: Duration,          // how long after its first attempt a sender may retry
   retry_window: Duration,   // how long after its first attempt a retry is still recognized
-  retention: Duration,      // how long a sender is known after a successful retry
+  retention: Duration,      // how long a sender is known after its latest mail, and a retry counts
   trust_after: RetryCount,  // how many remembered retries make a network trusted
 }
   // With a shorter delay, an attempt and its retry could both be fresh at once, and copies of the

@@ -4,7 +4,7 @@ part proofs/state
 import server/saved_state
 import server/store
 import ./exemptions { Exemption }
-import ./greylist { Record, Stage, Verdict }
+import ./greylist { Record, Verdict }
 import ./policy { Policy }
 import ./pseudonyms { Pseudonym, anything }
 
@@ -36,21 +36,16 @@ data RecordIndexes {
   retries: store.Index<(u64, Moment)>,  // each network's successful retries
   senders: store.Index<Pseudonym>,
   recipients: store.Index<Pseudonym>,
-  waiting: store.Index<Moment>,  // the records of each stage, oldest first
-  passed: store.Index<Moment>,
+  waiting: store.Index<Moment>,  // the records of each kind, oldest first
+  known: store.Index<Moment>,
 }
 
 RecordIndexes is store.Indexes<Relationship, Record> {
   fn add_keys(edit self, relationship: Relationship, record: Record) {
     @senders.add(relationship.sender)
     @recipients.add(relationship.recipient)
-    match record.stage {
-      :waiting => @waiting.add(record.since)
-      :passed => {
-        @passed.add(record.since)
-        @retries.add((short_id(relationship.network), record.since))
-      }
-    }
+    if record.stage is :waiting { @waiting.add(record.since) } else { @known.add(record.since) }
+    if record.retried_at() is some(retry) { @retries.add((short_id(relationship.network), retry)) }
   }
 }
 
@@ -102,7 +97,8 @@ spec fn State.vouches(
 ) -> Bool {
   key.network == network
     and @records.row(key) is some(record)
-    and record.stage is :passed
+    and record.retried_at() is some(retry)
+    and -policy.retention < at - retry < policy.retention
     and -policy.retention < at - record.since < policy.retention
 }
 
@@ -119,7 +115,9 @@ fn State.is_trusted(self, network: Pseudonym, at: Moment, policy: Policy) -> Boo
   spec retries = @retries_of(network, at, policy)
   claim if policy.trust_after <= 20 { result == (retries.size >= policy.trust_after) }
 
-  if policy.trust_after > max_walked_retries {
+  // The index of retries can't tell if a record has been renewed by clocks that were far ahead.
+  if policy.trust_after > max_walked_retries
+      and @records.all_by(it => it.known).from(at + policy.retention).count() == 0 {
     remembered = @records
       .all_by(it => it.retries)
       .after((short_id(network), at - policy.retention))
@@ -157,7 +155,7 @@ fn State.find_retries(self, network: Pseudonym, at: Moment, policy: Policy) -> S
     }
 
     (relationship, record) = (row.key(), row.value())
-    if relationship.network == network and record.stage is :passed and record.is_live(at, policy) {
+    if relationship.network == network and record.has_live_retry(at, policy) {
       found.add(relationship)
     }
 
@@ -232,7 +230,7 @@ pub fn State.attempt(
       greylist.judge(before, (old self).is_trusted(relationship.network, at, policy), at, policy)
     is_let_in = judged.wait() is not none and (old self).covers(relationship, groups, at, policy)
     verdict == (if is_let_in { :exempt } else { judged })
-      and @records.row(relationship) == verdict.record_after(before, at)
+      and @records.row(relationship) == verdict.record_after(before, at, policy)
   } else {
     @records.row(relationship) == before
   }
@@ -242,9 +240,10 @@ pub fn State.attempt(
 
   if not policy.is_fresh(at, now) { return none }
   is_trusted = @is_trusted(relationship.network, at, policy)
-  verdict = greylist.judge(@records.get(relationship), is_trusted, at, policy)
+  saved = @records.get(relationship)
+  verdict = greylist.judge(saved, is_trusted, at, policy)
   if verdict.is_deferral() and @is_exempt(relationship, groups, at, policy) { return :exempt }
-  if verdict.new_record(at) is some(record) { @records.put(relationship, record) }
+  if verdict.new_record(saved, at, policy) is some(record) { @records.put(relationship, record) }
   verdict
 }
 
@@ -296,7 +295,7 @@ pub fn State.remove_expired(edit self, now: Moment, policy: Policy, limit: Size)
   claim if result > 0 { @has_lost_a_record(old self) }
 
   var removed: Int = @remove(@find_overdue_waits(now, policy, limit))
-  removed += @remove(@find_overdue_retries(now, policy, limit - removed))
+  removed += @remove(@find_overdue_known(now, policy, limit - removed))
   removed + @remove_overdue_exemptions(now, policy, limit - removed)
 }
 
@@ -378,30 +377,25 @@ spec fn State.has_only_lost_overdue_exemptions(
 }
 
 fn State.find_overdue_waits(self, now: Moment, policy: Policy, limit: Size) -> List<Relationship> {
-  claim @lists_overdue(result, :waiting, now, policy, limit)
+  claim @lists_overdue(result, is_waiting: true, now, policy, limit)
 
   span = policy.retry_window + policy.tolerance
   too_old = @records.all_by(it => it.waiting).through(now - span).limit(limit).keys()
   too_old + @records.all_by(it => it.waiting).from(now + span).limit(limit - too_old.size).keys()
 }
 
-fn State.find_overdue_retries(
-  self,
-  now: Moment,
-  policy: Policy,
-  limit: Size,
-) -> List<Relationship> {
-  claim @lists_overdue(result, :passed, now, policy, limit)
+fn State.find_overdue_known(self, now: Moment, policy: Policy, limit: Size) -> List<Relationship> {
+  claim @lists_overdue(result, is_waiting: false, now, policy, limit)
 
   span = policy.retention + policy.tolerance
-  too_old = @records.all_by(it => it.passed).through(now - span).limit(limit).keys()
-  too_old + @records.all_by(it => it.passed).from(now + span).limit(limit - too_old.size).keys()
+  too_old = @records.all_by(it => it.known).through(now - span).limit(limit).keys()
+  too_old + @records.all_by(it => it.known).from(now + span).limit(limit - too_old.size).keys()
 }
 
 spec fn State.lists_overdue(
   self,
   keys: [Relationship],
-  stage: Stage,
+  is_waiting: Bool,
   now: Moment,
   policy: Policy,
   limit: Int,
@@ -409,7 +403,9 @@ spec fn State.lists_overdue(
   keys.size <= limit
     and (every key in keys { @is_overdue(key, now, policy) })
     and (keys.size == limit or every key: Relationship {
-      if @is_overdue(key, now, policy) and @records.row(key)?.stage == stage { keys.has(key) }
+      if @is_overdue(key, now, policy) and (@records.row(key)?.stage == :waiting) == is_waiting {
+        keys.has(key)
+      }
     })
 }
 

@@ -77,6 +77,7 @@ fn WishRequest.end(self) -> Int { @at + min(@seconds, 12) }
 type Model {
   first_tried: Map<Mail, Int> = Map(),
   retried: Map<Mail, Int> = Map(),
+  accepted: Map<Mail, List<Int>> = Map(),          // every mail since its sender became known
   requests: Map<Wish, List<WishRequest>> = Map(),  // every one since the last erasure
 }
 
@@ -104,16 +105,21 @@ fn Model.covers(self, mail: Mail, at: Int) -> Bool {
 
 fn Model.attempt(edit self, mail: Mail, at: Int, now: Int) -> Verdict? {
   if at < now - 1 or at > now + 1 { return none }
-  if @retried.get(mail) is some(then) and at < then + 12 { return :known }
+  if edit @accepted.get(mail) is some(times) and times.any(then => at < then + 12) {
+    times.push(at)
+    return :known
+  }
+
   is_trusted =
     @retried.count((other, then) => other.network == mail.network and at < then + 12) >= 2
   if @first_tried.get(mail) is some(first) and at < first + 6 {
-    if at < first + 3 {
-      if is_trusted { return :trusted }
+    if at < first + 3 and not is_trusted {
       return if @covers(mail, at) { :exempt } else { :early_retry((first + 3 - at) * 1s) }
     }
 
     _ = @first_tried.swap_remove(mail)
+    @accepted[mail] = [at]
+    if at < first + 3 { return :trusted }
     @retried[mail] = at
     return :proper_retry
   }
@@ -121,6 +127,7 @@ fn Model.attempt(edit self, mail: Mail, at: Int, now: Int) -> Verdict? {
   if is_trusted { return :trusted }
   if @covers(mail, at) { return :exempt }
   _ = @retried.swap_remove(mail)
+  _ = @accepted.swap_remove(mail)
   @first_tried[mail] = at
   :first_attempt(3s)
 }
@@ -128,6 +135,7 @@ fn Model.attempt(edit self, mail: Mail, at: Int, now: Int) -> Verdict? {
 fn Model.erase(edit self, sender: Name, recipient: Name) {
   @first_tried.retain((mail, _) => mail.sender != sender and mail.recipient != recipient)
   @retried.retain((mail, _) => mail.sender != sender and mail.recipient != recipient)
+  @accepted.retain((mail, _) => mail.sender != sender and mail.recipient != recipient)
   @requests.retain(
     (wish, _) => wish.sender != :address(sender) and wish.recipient != :address(recipient)
   )
@@ -136,7 +144,7 @@ fn Model.erase(edit self, sender: Name, recipient: Name) {
 // How many records a request that's still fresh could need.
 fn Model.needed_count(self, now: Int) -> Int {
   @first_tried.count((_, first) => now - 1 < first + 6)
-    + @retried.count((_, then) => now - 1 < then + 12)
+    + @accepted.count((_, times) => times.any(then => now - 1 < then + 12))
 }
 
 fn Model.needed_exemption_count(self, now: Int) -> Int {
@@ -297,4 +305,28 @@ test "trust takes just as many remembered retries as the policy says, however ma
 
   state.records.put(numbered(network, needed), Record { stage: :passed, since: moment(5) })
   expect state.is_trusted(network, moment(each(5, 15)), policy)
+}
+
+test "a renewed record counts toward trust by its retry, and only while it's live" {
+  needed = each(1, 20, 21, 300)
+  (policy, network) = (Policy { ..short_policy, trust_after: needed }, pseudonym(0))
+  var state = State {}
+  for i in 0..needed {
+    expect state.send(numbered(network, i), 0, policy) == :first_attempt(3s)
+  }
+
+  for i in 0..needed {
+    expect state.send(numbered(network, i), 3, policy) == :proper_retry
+  }
+
+  for i in 0..needed {
+    expect state.send(numbered(network, i), 14, policy) == :known
+  }
+
+  expect state.is_trusted(network, moment(each(3, 14)), policy)
+  expect not state.is_trusted(network, moment(each(2, 15)), policy)
+}
+
+fn State.send(edit self, relationship: Relationship, at: Int, policy: Policy) -> Verdict? {
+  @attempt(relationship, Groups {}, moment(at), moment(at), policy)
 }

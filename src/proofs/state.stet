@@ -87,7 +87,7 @@ pub fn proper_retry_is_accepted(
     invariant clock >= answered_at
     invariant state.records.row(relationship) is some(record) and match record.stage {
       :waiting => record.since == at
-      :passed => policy.delay <= record.since - at < policy.retry_window
+      :passed | :renewed(_) => record.since + policy.retention >= at + policy.retry_window
         and record.since - clock <= policy.tolerance
     }
 
