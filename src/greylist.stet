@@ -65,6 +65,13 @@ pub spec fn Record.is_overdue(self, now: Moment, policy: Policy) -> Bool {
   not (now - span < @since < now + span)
 }
 
+// Whether a sweep at `now` has to forget a retry that a renewal has kept.
+pub spec fn Record.has_overdue_retry(self, now: Moment, policy: Policy) -> Bool {
+  @stage is :renewed(some(retry)) and retry <= now - (policy.retention + policy.tolerance)
+}
+
+pub fn Record.without_retry(self) -> Record { Record { stage: :renewed(none), since: @since } }
+
 // Decides on a delivery attempt that was made at `at`. A proper retry counts as one even if its
 // network is trusted by now, since it's evidence that will keep the network so.
 pub fn judge(record: Record?, is_trusted: Bool, at: Moment, policy: Policy) -> Verdict {
@@ -200,6 +207,23 @@ pub proof fn overdue_record_is_not_needed(
   claim judge(record, is_trusted, at, policy) == judge(none, is_trusted, at, policy)
 
   // Nor does it count toward its network's trust.
+  claim not record.has_live_retry(at, policy)
+}
+
+// Nor does any miss a retry that a sweep forgets.
+pub proof fn overdue_retry_is_not_needed(
+  record: Record,
+  is_trusted: Bool,
+  at: Moment,
+  now: Moment,
+  policy: Policy,
+) {
+  // Moments stop at 18,000 years from 1970.
+  require (record.since - Moment.epoch()).abs() <= 24h * 365 * 10_000
+  require record.has_overdue_retry(now, policy), policy.is_fresh(at, now)
+
+  claim judge(record, is_trusted, at, policy)
+    == judge(record.without_retry(), is_trusted, at, policy)
   claim not record.has_live_retry(at, policy)
 }
 

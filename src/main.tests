@@ -1378,3 +1378,20 @@ test "exempt mail doesn't make a waiting sender known, but a known sender's mail
     expect ask_at(p + 30 * one_day + 19) == "ACCEPT known"
   })
 }
+
+test "a renewed record's retry is swept, so a longer retention can't bring its trust back" {
+  (swept_after, reply) = each((0, "ACCEPT trusted"), (60, "DEFER 300"))
+  with_server("--trust-after 1", () => {
+    p = become_known()
+    expect ask_at(p + 20 * one_day) == "ACCEPT known"
+    send_sigterm()
+    move_clock_to(p + 30 * one_day + swept_after)
+    for retention in ["30d", "90d"] {
+      start(places + ["--trust-after", "1", "--retention", retention])
+      wait(1s)
+      if retention == "30d" { send_sigterm() }
+    }
+
+    expect ask(from: "new@far.test") == reply and ask() == "ACCEPT known"
+  })
+}

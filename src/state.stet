@@ -38,6 +38,7 @@ data RecordIndexes {
   recipients: store.Index<Pseudonym>,
   waiting: store.Index<Moment>,  // the records of each kind, oldest first
   known: store.Index<Moment>,
+  kept_retries: store.Index<Moment>,  // the retries of renewed records, which expire before them
 }
 
 RecordIndexes is store.Indexes<Relationship, Record> {
@@ -46,6 +47,7 @@ RecordIndexes is store.Indexes<Relationship, Record> {
     @recipients.add(relationship.recipient)
     if record.stage is :waiting { @waiting.add(record.since) } else { @known.add(record.since) }
     if record.retried_at() is some(retry) { @retries.add((short_id(relationship.network), retry)) }
+    if record.stage is :renewed(some(retry)) { @kept_retries.add(retry) }
   }
 }
 
@@ -277,26 +279,53 @@ pub fn State.exempt(
   deciding.end(policy)
 }
 
-// Removes up to `limit` expired records and exemptions, and returns how many. Each outlasts its
-// lifetime by the tolerance, because a request that was made in time may still be on its way.
+// Removes up to `limit` expired records, retries and exemptions, and returns how many. Each
+// outlasts its lifetime by the tolerance, because a request that was made in time may still be on
+// its way.
 pub fn State.remove_expired(edit self, now: Moment, policy: Policy, limit: Size) -> Int {
-  // Only overdue records are removed, and none of those is left after a short batch.
+  // Only overdue records and retries are removed, and none of those is left after a short batch.
   claim every key: Relationship {
     @records.row(key) == (old @records).row(key)
       or (@records.row(key) is none and (old self).is_overdue(key, now, policy))
+      or (@has_lost_retry(key, old self) and (old self).has_overdue_retry(key, now, policy))
   }
 
   claim result >= limit or every key: Relationship { not @is_overdue(key, now, policy) }
+  claim result >= limit or every key: Relationship { not @has_overdue_retry(key, now, policy) }
 
   // The same goes for exemptions.
   claim @has_only_lost_overdue_exemptions(old self, now, policy)
   claim result >= limit or every scope: Scope { not @has_overdue_exemption(scope, now, policy) }
 
-  claim if result > 0 { @has_lost_a_record(old self) }
+  claim if result > 0 {
+    @has_lost_a_record(old self) or any key: Relationship { @has_lost_retry(key, old self) }
+  }
 
   var removed: Int = @remove(@find_overdue_waits(now, policy, limit))
   removed += @remove(@find_overdue_known(now, policy, limit - removed))
+  removed += @remove_overdue_retries(now, policy, limit - removed)
   removed + @remove_overdue_exemptions(now, policy, limit - removed)
+}
+
+// A sender may go on writing for years, but its retry is forgotten on schedule.
+fn State.remove_overdue_retries(edit self, now: Moment, policy: Policy, limit: Size) -> Size {
+  cutoff = now - (policy.retention + policy.tolerance)
+  overdue = @records.all_by(it => it.kept_retries).through(cutoff).limit(limit).keys()
+  for relationship in overdue {
+    record = @records.get(relationship) else panic("an index only has records that exist")
+    @records.put(relationship, record.without_retry())
+  }
+
+  overdue.size
+}
+
+spec fn State.has_overdue_retry(self, key: Relationship, now: Moment, policy: Policy) -> Bool {
+  @records.row(key) is some(record) and record.has_overdue_retry(now, policy)
+}
+
+spec fn State.has_lost_retry(self, key: Relationship, before: State) -> Bool {
+  before.records.row(key) is some(Record { stage: :renewed(some(_)), since })
+    and @records.row(key) == Record { stage: :renewed(none), since }
 }
 
 // The ways for an exemption to be overdue. An index can't depend on the policy, so those that are

@@ -147,6 +147,10 @@ fn Model.needed_count(self, now: Int) -> Int {
     + @accepted.count((_, times) => times.any(then => now - 1 < then + 12))
 }
 
+fn Model.needed_retry_count(self, now: Int) -> Int {
+  @retried.count((_, then) => now - 1 < then + 12)
+}
+
 fn Model.needed_exemption_count(self, now: Int) -> Int {
   @requests.count((_, requests) => now - 1 <= deciding_request(requests).end())
 }
@@ -205,6 +209,7 @@ fn Run.step(edit self, step: Step) {
     :sweep => {
       while @state.remove_expired(moment(@now), short_policy, 1) == 1 {}
       expect @state.records.size() == @model.needed_count(@now)
+      expect @state.records.all_by(it => it.retries).count() == @model.needed_retry_count(@now)
       expect @state.exemptions.size() == @model.needed_exemption_count(@now)
     }
     :erase(sender, recipient) => {
