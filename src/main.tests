@@ -7,7 +7,7 @@ import tasks
 import server/scenarios {
   checkpoint, count_files_containing, count_writes_containing, day, kill, main_host, move_clock,
   power_loss, read_file_bytes, run_command, send_sigterm, set_disk_fault, start, stored_rows,
-  udp_connect_to, wait, write_bytes,
+  udp_connect_to, wait, write_bytes, write_file,
 }
 import ./surroundings { Surrounding, surrounded }
 
@@ -1393,5 +1393,92 @@ test "a renewed record's retry is swept, so a longer retention can't bring its t
     }
 
     expect ask(from: "new@far.test") == reply and ask() == "ACCEPT known"
+  })
+}
+
+test "of the mail that arrives together, the latest renews the record" {
+  (quiet_for, reply) = each((30 * one_day - 1, "ACCEPT known"), (30 * one_day, "DEFER 300"))
+  with_server(() => {
+    t = become_known() + 20 * one_day
+    move_clock_to(t)
+    times = [t - 30, t + 30, t, t + 30]
+    replies = simulate(only: [], () => tasks.map_index(4, i => {
+      send(sign("{times[i]}\tCHECK\t192.0.2.1\tbo@far.test\tann@example.ch"), "mx-{i}")
+    }))
+
+    expect replies.all(it => it == "ACCEPT known")
+    expect ask_at(t + 30 + quiet_for) == reply
+  })
+}
+
+test "a renewal that overlaps an erasure doesn't bring the record back" {
+  with_server(() => {
+    move_clock_to(become_known() + one_day)
+    (reply, erased) = simulate(only: [], () => tasks.all(() => ask(), () => erase("bo@far.test")))
+    expect ["ACCEPT known", "DEFER 300"].has(reply) and erased == "ERASED"
+    expect record_count() == if reply == "DEFER 300" { 1 } else { 0 }
+    expect ask().starts_with("DEFER")
+  })
+}
+
+test "neither a renewal nor its copy is answered until it's on the disk" {
+  with_server(() => {
+    move_clock_to(become_known() + one_day)
+    mail = attempt()
+    set_disk_fault(:slow(20s))
+    for sender in ["first", "second"] { expect send(mail, sender) == "no reply" }
+    for sender in ["first", "second"] {
+      expect write_bytes(sender, "", 1m).bytes().ends_with("\tACCEPT\tknown\n")
+    }
+  })
+}
+
+test "a renewal that can't be saved leaves the record as it was" {
+  (days, reply) = each((29, "ACCEPT known"), (30, "DEFER 300"))
+  with_server("--trust-after 1", () => {
+    p = unix_time() + 300
+    expect ask_at(p - 300, from: "cy@far.test") == "DEFER 300"
+    expect become_known() == p
+    set_disk_fault(:full)
+    expect ask_at(p - 10, from: "cy@far.test") == "ACCEPT unsaved"
+    expect ask_at(p + 10) == "ACCEPT unsaved"
+
+    set_disk_fault(:ok)
+    wait(10s)
+    expect ask_at(p - 10, from: "cy@far.test") == "ACCEPT trusted"
+    expect ask_at(p + days * one_day) == reply
+  })
+}
+
+test "whatever fails, a sender who was accepted as known has been renewed" {
+  with_server(() => {
+    p = become_known()
+    move_clock_to(p + 20 * one_day)
+    reply = simulate(() => send(attempt(), unlucky_client))
+    expect ["ACCEPT known", "ACCEPT unsaved", "no reply"].has(reply)
+    power_loss()
+    start([])
+    days = if reply == "ACCEPT known" { 49 } else { 29 }
+    expect ask_at(p + days * one_day) == "ACCEPT known"
+  })
+}
+
+// The last version without renewals saved these files, for the usual mail and its retry at this
+// time. Most of the log's padding is left out.
+const files_before_renewals = embed "../test/before_renewals/"
+const retried_before_renewals = 1_799_353_423
+
+test "a sender who was known before there were renewals can be renewed" {
+  p = retried_before_renewals
+  with_no_server(() => {
+    move_clock(Duration.from_seconds(p - unix_time()))
+    for (name, contents) in files_before_renewals { write_file("data/{name}", contents) }
+    start(places + ["--trust-after", "1"])
+    expect ask_at(p + 20 * one_day) == "ACCEPT known"
+    expect ask_at(p + 20 * one_day, from: "new@far.test") == "ACCEPT trusted"
+    send_sigterm()
+    start([])
+    expect ask_at(p + 40 * one_day) == "ACCEPT known"
+    expect ask_at(p + 40 * one_day, from: "new@far.test") == "DEFER 300"
   })
 }
