@@ -1,6 +1,6 @@
 #!/usr/bin/env python3
-"""Tries the built server with real sockets and files: a load, a kill, an erasure, the largest
-datagrams, many exemptions, file modes and full memory. SENDERS sets the size of the load."""
+"""Tries the built server with real sockets and files: a load, a kill, renewals, an erasure, the
+largest datagrams, many exemptions, file modes and full memory. SENDERS sets the size of the load."""
 import hmac
 import itertools
 import os
@@ -70,17 +70,22 @@ def expect_erasure(address):
 def test_load():
     with running_server():
         expect("first attempts", load(SENDERS), {"DEFER": SENDERS})
-        wait_ends = time.time() + DELAY
 
         fillers = [b"a", b"prvs==", b"srs0====", b"\xff", "\u0308\u0323".encode(), b"bounce-1-"]
         largest = [padded_attempt(filler, MAX_DATAGRAM_SIZE) for filler in fillers]
         largest.append(surrounded_attempt(MAX_DATAGRAM_SIZE))
         expect("largest datagrams", largest, {"DEFER": len(largest)})
+        wait_ends = time.time() + DELAY
         expect_private_files()
 
     with running_server() as server:
         time.sleep(max(wait_ends - time.time(), 0))
         expect("retries after a kill", load(SENDERS), {"ACCEPT retried": SENDERS})
+        expect("largest retries", largest, {"ACCEPT retried": len(largest)})
+
+        time.sleep(1)  # Only mail with a later time renews a record.
+        expect("renewals", load(SENDERS), {"ACCEPT known": SENDERS})
+        expect("largest renewals", largest, {"ACCEPT known": len(largest)})
 
         assert not files_have(b"example")
         expect_erasure(b"ann@example.ch")
