@@ -39,6 +39,9 @@ pub fn Record.retried_at(self) -> Moment? {
 // A record that's dated far ahead comes from clocks that have since been put right. It doesn't
 // count, or its sender would have to wait until that date.
 pub fn Record.is_live(self, at: Moment, policy: Policy) -> Bool {
+  spec span = if @stage is :waiting { policy.retry_window } else { policy.retention }
+  claim result == (-span < at - @since < span)
+
   (at - @since).abs() < @stage.lifetime(policy)
 }
 
@@ -219,7 +222,8 @@ pub proof fn overdue_retry_is_not_needed(
   policy: Policy,
 ) {
   // Moments stop at 18,000 years from 1970.
-  require (record.since - Moment.epoch()).abs() <= 24h * 365 * 10_000
+  require record.retried_at() is some(retry)
+    and (retry - Moment.epoch()).abs() <= 24h * 365 * 10_000
   require record.has_overdue_retry(now, policy), policy.is_fresh(at, now)
 
   claim judge(record, is_trusted, at, policy)

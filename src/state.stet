@@ -99,9 +99,10 @@ spec fn State.vouches(
 ) -> Bool {
   key.network == network
     and @records.row(key) is some(record)
-    and record.retried_at() is some(retry)
-    and -policy.retention < at - retry < policy.retention
     and -policy.retention < at - record.since < policy.retention
+    and (record.stage is :passed
+      or (record.stage is :renewed(some(retry))
+        and -policy.retention < at - retry < policy.retention))
 }
 
 spec fn State.retries_of(self, network: Pseudonym, at: Moment, policy: Policy) -> [Relationship] {
@@ -237,6 +238,15 @@ pub fn State.attempt(
     @records.row(relationship) == before
   }
 
+  // **Only a proper retry earns trust.** A renewal doesn't make a record count at any new time.
+  claim if result is not some(:proper_retry) {
+    every asked_at: Moment {
+      if @vouches(relationship, relationship.network, asked_at, policy) {
+        (old self).vouches(relationship, relationship.network, asked_at, policy)
+      }
+    }
+  }
+
   // **Exempt mail leaves no trace,** so it earns no trust.
   claim if result is some(:exempt) { identical(self, old self) }
 
@@ -309,9 +319,28 @@ pub fn State.remove_expired(edit self, now: Moment, policy: Policy, limit: Size)
 
 // A sender may go on writing for years, but its retry is forgotten on schedule.
 fn State.remove_overdue_retries(edit self, now: Moment, policy: Policy, limit: Size) -> Size {
+  claim result <= limit
+  claim every key: Relationship {
+    @records.row(key) == (old @records).row(key)
+      or (@has_lost_retry(key, old self) and (old self).has_overdue_retry(key, now, policy))
+  }
+
+  claim result == limit or every key: Relationship { not @has_overdue_retry(key, now, policy) }
+  claim if result > 0 {
+    any key: Relationship { @has_lost_retry(key, old self) }
+  }
+
   cutoff = now - (policy.retention + policy.tolerance)
   overdue = @records.all_by(it => it.kept_retries).through(cutoff).limit(limit).keys()
-  for relationship in overdue {
+  for done, relationship in overdue {
+    invariant every key: Relationship {
+      if overdue[..done].has(key) {
+        @has_lost_retry(key, old self)
+      } else {
+        @records.row(key) == (old @records).row(key)
+      }
+    }
+
     record = @records.get(relationship) else panic("an index only has records that exist")
     @records.put(relationship, record.without_retry())
   }
@@ -432,7 +461,9 @@ spec fn State.lists_overdue(
   keys.size <= limit
     and (every key in keys { @is_overdue(key, now, policy) })
     and (keys.size == limit or every key: Relationship {
-      if @is_overdue(key, now, policy) and (@records.row(key)?.stage == :waiting) == is_waiting {
+      if @records.row(key) is some(record)
+          and record.is_overdue(now, policy)
+          and (record.stage is :waiting) == is_waiting {
         keys.has(key)
       }
     })

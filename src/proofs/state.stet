@@ -84,10 +84,11 @@ pub fn proper_retry_is_accepted(
   if verdict is not some(:first_attempt(_)) { return true }
   var clock = answered_at
   for change in changes {
-    invariant clock >= answered_at
+    invariant answered_at <= clock <= retry_arrives_at
     invariant state.records.row(relationship) is some(record) and match record.stage {
       :waiting => record.since == at
-      :passed | :renewed(_) => record.since + policy.retention >= at + policy.retry_window
+      :passed | :renewed(_) => at - record.since < policy.retry_window
+        and at - record.since <= policy.retention - policy.retry_window
         and record.since - clock <= policy.tolerance
     }
 
@@ -109,9 +110,59 @@ fn Change.may_end_wait(self, relationship: Relationship, window_end: Moment) -> 
   match self {
     :attempt(other, _, at, _) => other == relationship and at >= window_end
     :exemption(_, _, _, _) | :sweep(_, _) => false
-    :erasure(person, _) =>
-      person.as_sender == relationship.sender or person.as_recipient == relationship.recipient
+    :erasure(person, _) => relationship.names(person)
   }
+}
+
+fn Relationship.names(self, person: Person) -> Bool {
+  @sender == person.as_sender or @recipient == person.as_recipient
+}
+
+// A known sender's mail is accepted as known for as long as each is dated less than the retention
+// after the latest so far, and the first that's later isn't. That holds whatever order and copies
+// they come in, and whatever else comes in between. The early returns of true are the histories
+// that this leaves out.
+pub fn sender_is_known_while_it_writes(
+  edit state: State,
+  relationship: Relationship,
+  began_at: Moment,
+  changes: [Change],
+  policy: Policy,
+) -> Bool {
+  // Moments stop at 18,000 years from 1970.
+  require (began_at - Moment.epoch()).abs() <= 24h * 365 * 5_000
+  require policy.retention <= 24h * 365 * 1_000
+  claim result
+
+  Record { stage, since } = state.records.get(relationship) else return true
+  if stage is :waiting or since > began_at + policy.tolerance { return true }
+  var clock = began_at, latest = since
+  for change in changes {
+    invariant clock >= began_at and latest - clock <= policy.tolerance
+    invariant match state.records.row(relationship) {
+      some(record) => record.stage is not :waiting and record.since == latest
+      none => clock - latest >= policy.retention + policy.tolerance
+    }
+
+    if change is :attempt(_, _, _, now) | :sweep(now, _) {
+      if not (clock <= now <= Moment.epoch() + 24h * 365 * 5_000) { return true }
+      clock = now
+    }
+
+    if change is :erasure(person, _) and relationship.names(person) { return true }
+    if change is :attempt(other, groups, at, now)
+        and other == relationship
+        and policy.is_fresh(at, now) {
+      is_known = state.attempt(relationship, groups, at, now, policy) is some(:known)
+      if at - latest >= policy.retention { return not is_known }
+      if not is_known { return false }
+      latest = max(latest, at)
+    } else {
+      state.apply(change, policy)
+    }
+  }
+
+  true
 }
 
 // A request for an exemption. Its ranking shares no code with the one that it checks.
