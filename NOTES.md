@@ -23,7 +23,6 @@
 
 ## Other rules
 - The policy is set by flags. By default a sender waits 5 minutes, has 2 days to retry, and is then remembered for 30 days after its latest mail.
-- Mail that's accepted as `known` or `trusted` renews its own record, if that hasn't expired, and makes none. The latest TIME counts. Deferred, exempt and unsaved mail renews nothing.
 - A waiting sender whose mail is accepted as `trusted` is known from then on. So its retry gets `ACCEPT known`, and adds no trust. If that mail is dated before the first attempt, the sender is still known until the retry window closes, for rule 3.
 - A retry counts toward trust for the retention after its own TIME, and is then swept, even if its record has been renewed.
 - A `CHECK` that's dated after its record's end is deferred, even if it has overtaken one that would have renewed the record.
@@ -33,7 +32,7 @@
 - A late copy of an `ERASE` is carried out again, so a sender who was deferred since the first one has to wait again.
 - An erasure reaches every record whose sender counts as that address. If it looks like a bounce address, that includes other addresses' records, and those senders have to wait again.
 - The clocks are trusted. If they were all an hour fast and are put right, a sender who was deferred then waits an hour longer, and a record is kept an hour longer. If the server's clock is wrong by more than a record's lifetime, either way and even briefly, the record is removed. If it's set back by the delay or more, copies of an erased attempt and its retry can count again.
-- A network has no quota, so one can fill the memory. Unfamiliar mail is then let through, with a line in the log for each message, until records expire.
+- A network has no quota, so one can fill the memory. Unfamiliar mail is then let through, and so is known mail without being renewed, with a line in the log for each message, until records expire.
 - BATV is only understood with its tag first.
 - Case, Unicode form, quotes, a `+tag`, a final dot, and BATV or SRS wrapping don't make an address a different one. Aliases do, so each has to be erased separately. So do ß for ss, Turkish ı for i, and in a domain ς for σ.
 - Brackets and white space are only taken off the address as it was sent, before those rules apply. So any inside its quotes or its wrapping stay.

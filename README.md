@@ -1,5 +1,5 @@
 # Forgetful greylisting verdicts
-A UDP policy server for mail servers. It's given a connecting address, a sender and a recipient, and answers "accept" or "try later". An unfamiliar sender waits five minutes, a network whose senders keep retrying properly stops waiting, chosen mail can be exempted for a while, and everything is forgotten on schedule. It saves no addresses, only keyed hashes of them.
+A UDP policy server for mail servers. It's given a connecting address, a sender and a recipient, and answers "accept" or "try later". An unfamiliar sender waits five minutes, and is then remembered for as long as it keeps writing. A network whose senders keep retrying properly stops waiting, chosen mail can be exempted for a while, and everything is forgotten on schedule. It saves no addresses, only keyed hashes of them.
 
 ## Running it
 Build it with `stet release`. Then, in bash:
@@ -33,11 +33,11 @@ The two keys have to be different secrets, or every mail server could tell whose
 | `--pools FILE` | none | Each pool's name and ranges. Any server of a pool may retry for another. Outside a pool, a network is an IPv4 /24 or an IPv6 /64 |
 | `--delay` | 5m | How long after its first attempt a sender may retry |
 | `--retry-window` | 2d | How long after its first attempt a retry is recognized |
-| `--retention` | 30d | How long a successful retry is remembered, and the longest that an exemption lasts |
+| `--retention` | 30d | How long a sender is known after its latest mail, how long a successful retry counts toward trust, and the longest that an exemption lasts |
 | `--trust-after` | 5 | How many remembered retries, each for a different sender and recipient pair, make a network trusted |
 | `--tolerance` | 1m | How far a request's time may be from this machine's clock. It has to be under half the delay |
 
-A million records take about 500 MB of memory, and 100,000 exemptions about 25 MB. If you limit that with `STET_MEMORY`, allow at least `64M`, since with less there may be no room to remove records once it's full. On a development machine it saved about 30,000 verdicts a second, with 100,000 exemptions or none.
+A million records take about 500 MB of memory, or up to 650 MB once they've been renewed, and 100,000 exemptions about 25 MB. If you limit that with `STET_MEMORY`, allow at least `64M`, since with less there may be no room to remove records once it's full. On a development machine it saved about 30,000 verdicts a second, with 100,000 exemptions or none.
 
 ## The protocol
 A request is one datagram of up to 8,192 bytes, and its fields are separated by tabs. Datagrams aren't encrypted, so keep them on a private network.
@@ -58,9 +58,9 @@ The reply is the request's signature, a tab, one of these and a newline:
 | Reply | Meaning |
 |-|-|
 | `DEFER` `SECONDS` | Try later: that long after TIME |
-| `ACCEPT` `retried`, `known` or `trusted` | This is a proper retry, or there was one earlier, or the network is trusted |
+| `ACCEPT` `retried`, `known` or `trusted` | This is a proper retry, or the sender is still known, or the network is trusted |
 | `ACCEPT` `exempt` | The mail would have been deferred, but an exemption covers it. Nothing is saved for it |
-| `ACCEPT` `unsaved` | The verdict couldn't be saved, so the mail is let through |
+| `ACCEPT` `unsaved` | The verdict or its renewal couldn't be saved, so the mail is let through, and the record stays as it was |
 | `EXEMPTED` `END` | The request that decides this exemption is saved, and ends then, in Unix seconds |
 | `ERASED` | The address's records and exemptions are gone, from the files too. That can take seconds |
 | `ERROR` `stale` | TIME is further from this machine's clock than the tolerance |
@@ -70,6 +70,15 @@ The reply is the request's signature, a tab, one of these and a newline:
 A mail server that gets an error or no reply should accept the mail.
 
 Nothing remembers who was erased, so a late copy of a `CHECK` or an `EXEMPT` may make a new record after `ERASED`. **To be sure that someone is forgotten,** close the mailbox, stop sending exemptions that name it, wait twice the tolerance (two minutes by default), and then erase.
+
+## Regular correspondents
+**A sender is remembered for as long as it keeps writing.** Each mail that's accepted as `known` or `trusted` renews the record for its network, sender and recipient, if there's one that hasn't expired, even one that's still waiting. The sender is then known for the retention after the latest TIME of such mail. So a weekly newsletter only waits once, and a sender who stops writing is forgotten 30 days later.
+
+- A renewal is saved before the reply. So on a full disk, or with full memory, a known sender may get `ACCEPT unsaved`, and that mail doesn't count.
+- Deferred and exempt mail renews nothing, and trusted mail with no record makes none.
+- A renewal neither earns trust nor lengthens it. A network is only trusted for its recent retries.
+
+Data from before renewals still opens, and its senders can be renewed. An earlier version won't open it once one has been.
 
 ## Exemptions
 With `ask` from above:
@@ -108,15 +117,20 @@ Data from before exemptions still opens, but an earlier version won't open it ag
 The proofs take the libraries on trust: the store's tables, indexes and saving, and the HMAC. They're about calls that don't panic, and times within 5,000 years of 1970.
 
 **Verdicts,** for a request that isn't stale:
-- An early retry leaves the waiting period as it is, and further mail doesn't renew a known sender's record.
+- An early retry leaves the waiting period as it is, unless it's accepted as `trusted`, which ends the wait.
 - A retry after the delay and within the window is accepted, and so is a sender who waits just as long as it was told to.
 - Early retries, copies of a `CHECK`, sweeps, exemptions and other people's mail can't spoil that retry. Nor can an erasure, unless it's of that recipient or of an address that counts as that sender. That assumes that the policy stays the same, the clock isn't set back, and no attempt from after the window overtakes it.
-- Unless its network is trusted, nobody is accepted without such a retry within the retention period. The exceptions are `ACCEPT exempt`, and `ACCEPT unsaved`, which is only given when saving has failed.
+- Unless its network is trusted, nobody is accepted but by such a retry, or by a record that a retry made or accepted mail renewed within the retention period. The exceptions are `ACCEPT exempt`, and `ACCEPT unsaved`, which is only given when saving has failed.
 - A trusted network is never deferred.
 - A request is judged at its own time, by the policy in the flags.
 
+**Renewals:**
+- Mail that's accepted as `known` or `trusted` makes its sender known if its record hasn't expired, and otherwise changes nothing. No other record is changed, and deferred mail makes nobody known.
+- A known sender gets `ACCEPT known` for as long as each mail is dated less than the retention after the latest so far, and doesn't for the first that's later. That holds in any order, with any copies, sweeps and other requests in between, apart from an erasure of its record. It assumes that each renewal is saved, the policy stays the same, the retention is at most 1,000 years, and neither the clock is set back nor the record dated ahead of it by more than the tolerance.
+
 **Trust:**
-- A network is trusted exactly when `--trust-after` of its sender and recipient pairs have a successful retry within the retention period. That's proved for a `--trust-after` of up to 20.
+- A network is trusted exactly when `--trust-after` of its sender and recipient pairs have a successful retry within the retention period, in a record that hasn't expired. That's proved for a `--trust-after` of up to 20.
+- Only a proper retry adds to those. A renewal never makes one count at a time when it wouldn't have.
 - Once a verdict is saved, no copy of its request adds to any network's successful retries, whatever requests, sweeps and erasures come in between. That assumes that the policy stays the same and the clock isn't set back.
 
 **Exemptions:**
@@ -127,7 +141,7 @@ The proofs take the libraries on trust: the store's tables, indexes and saving, 
 - `EXEMPTED` is only given once that's saved. A stale request changes no exemption, and a fresh one is only refused if it can't be saved.
 
 **Expiry:**
-- A sweep removes only the records that are further from the clock than their lifetime and the tolerance. No request that's fresh at that time would get another verdict without them.
+- A sweep removes only the records that are further from the clock than their lifetime and the tolerance, and from a renewed record only a retry that's older than the retention and the tolerance. No request that's fresh at that time would get another verdict without them.
 - It removes only the exemptions that ended more than the tolerance ago, or are dated further ahead than their lifetime and three times the tolerance. None of those could cover or overrule a request that's fresh at that time.
 - A sweep that succeeds has gone on until a batch left none of those.
 
@@ -155,6 +169,7 @@ The proofs take the libraries on trust: the store's tables, indexes and saving, 
 - That a sweep runs every minute, and that verdicts, exemptions and sweeps are given the machine's time.
 - That records and exemptions are hashed with PSEUDONYM_KEY, that another key is refused while there are any, that two different secrets are accepted, and the exit code and message for one.
 - That no address or key reaches the disk or the log, that the files are private, and that an erased or expired record's hash leaves them.
+- That data from before renewals opens.
 - Restarts, crashes, power failures, a full disk, full memory and requests that overlap.
 
 The state is also compared with a plain model, on generated and long runs.
