@@ -114,58 +114,65 @@ An exemption covers the mail that matches all three fields:
 Data from before exemptions still opens, but an earlier version won't open it again.
 
 ## What's proved
-The proofs take the libraries on trust: the store's tables, indexes and saving, and the HMAC. They're about calls that don't panic, and times within 5,000 years of 1970.
+These limits apply throughout:
+- The proofs take the libraries on trust: the store's tables, indexes and saving, and the HMAC. They're about calls that don't panic, times within 5,000 years of 1970, and a retention of up to 1,000 years.
+- Which spellings are one address, and which clients are one network, is only tested.
+- A rule about a series of requests assumes that their changes are saved, the policy stays the same, and the clock isn't set back. Restarts are only tested.
+- Whether a network is trusted is only proved for a `--trust-after` of up to 20.
 
 **Verdicts,** for a request that isn't stale:
 - An early retry leaves the waiting period as it is, unless it's accepted as `trusted`, which ends the wait.
 - A retry after the delay and within the window is accepted, and so is a sender who waits just as long as it was told to.
-- Early retries, copies of a `CHECK`, sweeps, exemptions and other people's mail can't spoil that retry. Nor can an erasure, unless it's of that recipient or of an address that counts as that sender. That assumes that the policy stays the same, the clock isn't set back, and no attempt from after the window overtakes it.
-- Unless its network is trusted, nobody is accepted but by such a retry, or by a record that a retry made or accepted mail renewed within the retention period. The exceptions are `ACCEPT exempt`, and `ACCEPT unsaved`, which is only given when saving has failed.
+- Early retries, copies of a `CHECK`, sweeps, exemptions and other people's mail can't spoil that retry. Only two things can: an erasure of its record, or an attempt from after the window that overtakes it.
+- Mail is only accepted if it's such a retry, its sender is still known, its network is trusted, an exemption covers it, or saving has failed (`ACCEPT unsaved`).
 - A trusted network is never deferred.
 - A request is judged at its own time, by the policy in the flags.
 
 **Renewals:**
 - Mail that's accepted as `known` or `trusted` makes its sender known if its record hasn't expired, and otherwise changes nothing. No other record is changed, and deferred mail makes nobody known.
-- A known sender gets `ACCEPT known` for as long as each mail is dated less than the retention after the latest so far, and doesn't for the first that's later. That holds in any order, with any copies, sweeps and other requests in between, apart from an erasure of its record. It assumes that each renewal is saved, the policy stays the same, the retention is at most 1,000 years, and neither the clock is set back nor the record dated ahead of it by more than the tolerance.
+- A known sender gets `ACCEPT known` while each mail is dated less than the retention after the latest that has arrived. Copies, sweeps and other requests can't change that, apart from an erasure of its record. This leaves out a record that's dated ahead of the clock by more than the tolerance.
+- The first mail that's dated any later isn't `known`, even if it has overtaken one that would have renewed the record.
 
 **Trust:**
-- A network is trusted exactly when `--trust-after` of its sender and recipient pairs have a successful retry within the retention period, in a record that hasn't expired. That's proved for a `--trust-after` of up to 20.
-- Only a proper retry adds to those. A renewal never makes one count at a time when it wouldn't have.
-- Once a verdict is saved, no copy of its request adds to any network's successful retries, whatever requests, sweeps and erasures come in between. That assumes that the policy stays the same and the clock isn't set back.
+- A network is trusted exactly when `--trust-after` of its sender and recipient pairs have a successful retry within the retention period, in a record that hasn't expired.
+- Only a proper retry earns trust. A renewal neither earns it nor lengthens it.
+- Once a verdict is saved, no copy of its request earns trust, whatever requests, sweeps and erasures come in between.
 
 **Exemptions:**
 - A verdict is `exempt` exactly when the mail would have been deferred and a saved exemption that's in force matches it. No other verdict is changed. Finding the domains and the name that an address may be matched by is only tested.
 - An `exempt` verdict changes nothing in the state, so it earns no trust.
-- An exemption is never in force for a `CHECK` that's dated its length or more after it, or the current retention or more.
-- Each `EXEMPTED` gives the end of the latest request for that exemption so far, or in a tie the one that ends first. That request alone says whether it's in force, and a withdrawal never is. That holds in any order, with any copies, sweeps and other requests in between, apart from an erasure of an address that it names. It assumes that the policy stays the same, the retention is at most 1,000 years, and the clock isn't set back.
+- No exemption outlasts its own length, or the current retention, counting from its TIME to the mail's.
+- The request with the latest TIME decides an exemption, or in a tie the one that ends first, and each `EXEMPTED` gives its end. A withdrawal covers nothing. That holds in any order, with any copies, sweeps and other requests in between, apart from an erasure of an address that it names.
 - `EXEMPTED` is only given once that's saved. A stale request changes no exemption, and a fresh one is only refused if it can't be saved.
 
 **Expiry:**
-- A sweep removes only the records that are further from the clock than their lifetime and the tolerance, and from a renewed record only a retry that's older than the retention and the tolerance. No request that's fresh at that time would get another verdict without them.
-- It removes only the exemptions that ended more than the tolerance ago, or are dated further ahead than their lifetime and three times the tolerance. None of those could cover or overrule a request that's fresh at that time.
-- A sweep that succeeds has gone on until a batch left none of those.
+- A sweep only removes a record whose date is at least its lifetime plus the tolerance from the clock, either way. Its lifetime is the retry window while it's waiting, and then the retention.
+- It only drops a renewed record's retry once that's as old as the retention plus the tolerance.
+- It only removes an exemption that ended more than the tolerance ago, or is dated further ahead than it lasts plus three times the tolerance.
+- Any request that's fresh at that time gets the same answer without them.
+- A sweep that succeeds has gone on until none of those was left. That they then leave the files is only tested.
 
 **Erasure:**
-- It looks for the hashes of the same spellings that a `CHECK` or an `EXEMPT` saves for that address, as a recipient and as a sender, and it removes no other records or exemptions.
-- `ERASED` comes only after a saved batch has left none of them, and a rewrite of the files has then succeeded: its own, or one that the server's ledger of rewrites shows. A `CHECK` or an `EXEMPT` that overlaps the erasure, or a late copy of one, may make a new record.
-- A rewrite is numbered before it begins, and only entered in the ledger once it has succeeded. From the server's start, and in whatever order erasures take those steps, the ledger only lets an erasure rely on a rewrite that began after its removal.
+- It removes the records and exemptions that have that address as their recipient or their sender, and no others. Bounce addresses that count as one sender are erased together.
+- `ERASED` is only given once all of them are removed, that's saved, and a rewrite of the files has succeeded. A `CHECK` or an `EXEMPT` that overlaps the erasure, or a late copy of one, may make a new record.
+- Erasures may share a rewrite, but each only relies on one that began after its own removal.
 - A stale erasure removes nothing, and a fresh one is only refused if it can't be finished.
 
 **Signatures:**
 - A datagram gets a reply, a verdict, an exemption or an erasure only if its first field is the HMAC, under REQUEST_KEY, of all that follows the first tab, apart from a final newline. What's carried out is what was read from those bytes, and the reply is worded from what came of it.
 
 **Keys:**
-- The server doesn't open its data or listen until REQUEST_KEY has rejected a signature that PSEUDONYM_KEY made, so the two aren't one secret.
+- The server doesn't open its data or listen if REQUEST_KEY and PSEUDONYM_KEY are one secret.
 
 **Addresses:**
-- A sender with no bounce word and no word of 16 hex digits has the same spelling as its mailbox, so it isn't merged with others. Every sender keeps its mailbox's domain.
+- Ignoring a bounce address's numbers never changes its domain, and leaves alone any sender with no bounce word and no word of 16 or more hex digits. Such a sender can still be merged with others: `#@far.test` counts as the same sender as `0100018d2f3a4b5c@far.test`.
 
 ## What's only tested
 - Reading a request's fields, accepting every right signature, and wording the reply.
 - Finding a client's pool, and giving each address one spelling: that brackets and white space around it are ignored, which other spellings are one mailbox, and which bounce addresses are one sender. The proofs take those answers as they come, and take it that each name has one hash of its own.
 - Which form an exemption's fields have, and which client, domain or name it's saved under. That a longer retention doesn't lengthen it. That verdicts stay quick with 100,000 exemptions and the longest addresses.
 - Trust with a `--trust-after` of over 20. That's counted in a faster way, which tells networks apart by 64 bits of their hashes.
-- Overlapping erasures in the running server. The proofs cover each erasure's steps, and every order of those steps on one ledger, but take it that the server's tasks share that ledger a step at a time. That erasures don't hold verdicts up is tested by slow/erasures.py, which has to be run by hand.
+- Overlapping erasures in the running server. The proofs cover every order of their steps, but take it that the steps happen one at a time. That erasures don't hold verdicts up is tested by slow/erasures.py, which has to be run by hand.
 - That a sweep runs every minute, and that verdicts, exemptions and sweeps are given the machine's time.
 - That records and exemptions are hashed with PSEUDONYM_KEY, that another key is refused while there are any, that two different secrets are accepted, and the exit code and message for one.
 - That no address or key reaches the disk or the log, that the files are private, and that an erased or expired record's hash leaves them.
