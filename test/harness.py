@@ -3,8 +3,10 @@ import collections
 import contextlib
 import hmac
 import os
+import pathlib
 import socket
 import subprocess
+import tempfile
 import time
 
 PORT = int(os.environ["PORT"])
@@ -12,6 +14,7 @@ REQUEST_KEY = os.urandom(32).hex()
 # The store escapes some bytes. With this key, the pseudonyms that are looked for have none of them.
 PSEUDONYM_KEY = "p" * 32
 DELAY = 21
+POLICY = f"--delay {DELAY}s --tolerance 10s"
 MAX_IN_FLIGHT = 100
 MAX_RESENDS = 9
 
@@ -19,20 +22,39 @@ client = socket.socket(socket.AF_INET, socket.SOCK_DGRAM)
 
 
 @contextlib.contextmanager
-def running_server(**variables):
+def server_process(policy, variables, log=None):
     """Starts the server, and kills it at the end of the block."""
     server = subprocess.Popen(
-        [os.environ["PROGRAM"], "--listen", f"127.0.0.1:{PORT}", "--data", "data",
-         "--delay", f"{DELAY}s", "--tolerance", "10s"],
+        [os.environ["PROGRAM"], "--listen", f"127.0.0.1:{PORT}", "--data", "data", *policy.split()],
         env={**os.environ, "REQUEST_KEY": REQUEST_KEY, "PSEUDONYM_KEY": PSEUDONYM_KEY,
              "BACKUP_SENT": "none", **variables},
-        stdout=subprocess.PIPE, umask=0)  # So that only the server can make its files private.
+        stdout=subprocess.PIPE, stderr=log,
+        umask=0)  # So that only the server can make its files private.
     try:
-        assert server.stdout.readline().startswith(b"listening"), "the server didn't start"
         yield server
     finally:
         server.kill()
         server.wait()
+
+
+@contextlib.contextmanager
+def running_server(policy=POLICY, **variables):
+    with server_process(policy, variables) as server:
+        assert server.stdout.readline().startswith(b"listening"), "the server didn't start"
+        yield server
+
+
+@contextlib.contextmanager
+def server_or_refusal(megabytes, policy=POLICY):
+    """Yields whether the server listens with this memory limit. If not, it has to have said why."""
+    with (tempfile.TemporaryFile() as log,
+          server_process(policy, {"STET_MEMORY": f"{megabytes}M"}, log) as server):
+        is_listening = server.stdout.readline().startswith(b"listening")
+        if not is_listening:
+            assert server.wait(30) == 2, f"the exit code is {server.returncode}"
+            log.seek(0)
+            assert b"the memory limit is too low for the data" in log.read()
+        yield is_listening
 
 
 def sign(command):
@@ -70,3 +92,19 @@ def expect(what, commands, outcomes, resend_after=1):
     actual = send_all(commands, resend_after)
     assert actual == outcomes, f"{what}: {actual}"
     print(f"{what}: {time.time() - began:.2f} s")
+
+
+def files_have_pseudonym(address):
+    message = b"address {%d:%s}" % (len(address), address)
+    first_piece = hmac.digest(PSEUDONYM_KEY.encode(), message, "sha256")[:7]
+    return files_have(first_piece)
+
+
+def files_have(piece):
+    return any(piece in file.read_bytes() for file in pathlib.Path("data").iterdir())
+
+
+def expect_erasure(address):
+    assert files_have_pseudonym(address)
+    expect("erasure", [b"ERASE\t" + address], {"ERASED": 1}, resend_after=60)
+    assert not files_have_pseudonym(address)

@@ -1,7 +1,6 @@
 #!/usr/bin/env python3
 """Tries the built server with real sockets and files: a load, a kill, renewals, an erasure, the
 largest datagrams, many exemptions, file modes and full memory. SENDERS sets the size of the load."""
-import hmac
 import itertools
 import os
 import pathlib
@@ -9,7 +8,8 @@ import shutil
 import stat
 import time
 
-from harness import DELAY, PSEUDONYM_KEY, expect, running_server, send_all, sign
+from harness import (
+    DELAY, expect, expect_erasure, files_have, files_have_pseudonym, running_server, send_all, sign)
 
 SENDERS = int(os.environ.get("SENDERS", 20_000))
 EXEMPTIONS = 100_000
@@ -45,26 +45,10 @@ def surrounded_attempt(size):
     return attempt % (b"< " * pairs, b">" * pairs + b" " * spaces)
 
 
-def files_have_pseudonym(address):
-    message = b"address {%d:%s}" % (len(address), address)
-    first_piece = hmac.digest(PSEUDONYM_KEY.encode(), message, "sha256")[:7]
-    return files_have(first_piece)
-
-
-def files_have(piece):
-    return any(piece in file.read_bytes() for file in pathlib.Path("data").iterdir())
-
-
 def expect_private_files():
     folder = pathlib.Path("data")
     modes = {path.name: stat.filemode(path.stat().st_mode) for path in [folder, *folder.iterdir()]}
     assert set(modes.values()) == {"drwx------", "-rw-------"}, modes
-
-
-def expect_erasure(address):
-    assert files_have_pseudonym(address)
-    expect("erasure", [b"ERASE\t" + address], {"ERASED": 1}, resend_after=60)
-    assert not files_have_pseudonym(address)
 
 
 def test_load():
