@@ -39,6 +39,8 @@ The two keys have to be different secrets, or every mail server could tell whose
 
 A million records take about 500 MB of memory, or up to 650 MB once they've been renewed, and 100,000 exemptions about 25 MB. If you limit that with `STET_MEMORY`, allow at least `64M`, since with less there may be no room to remove records once it's full. On a development machine it saved about 30,000 verdicts a second, with 100,000 exemptions or none.
 
+If the saved data takes more than 82% of the memory limit, the server says that the limit is too low for it, and exits with code 2 before it listens. No record is lost, but none is swept either, so start it again with a higher limit. Data that was saved under a limit still starts under that limit.
+
 ## The protocol
 A request is one datagram of up to 8,192 bytes, and its fields are separated by tabs. Datagrams aren't encrypted, so keep them on a private network.
 
@@ -161,8 +163,9 @@ These limits apply throughout:
 **Signatures:**
 - A datagram gets a reply, a verdict, an exemption or an erasure only if its first field is the HMAC, under REQUEST_KEY, of all that follows the first tab, apart from a final newline. What's carried out is what was read from those bytes, and the reply is worded from what came of it.
 
-**Keys:**
+**Starting:**
 - The server doesn't open its data or listen if REQUEST_KEY and PSEUDONYM_KEY are one secret.
+- It only listens once it has opened its data and then passed its check of the memory. That this leaves enough room is only tested.
 
 **Addresses:**
 - Ignoring a bounce address's numbers never changes its domain, and leaves alone any sender with no bounce word and no word of 16 or more hex digits. Such a sender can still be merged with others: `#@far.test` counts as the same sender as `0100018d2f3a4b5c@far.test`.
@@ -176,6 +179,7 @@ These limits apply throughout:
 - That a sweep runs every minute, and that verdicts, exemptions and sweeps are given the machine's time.
 - That records and exemptions are hashed with PSEUDONYM_KEY, that another key is refused while there are any, that two different secrets are accepted, and the exit code and message for one.
 - That no address or key reaches the disk or the log, that the files are private, and that an erased or expired record's hash leaves them.
+- That a server that listens has the memory to answer, erase and sweep, and that data starts under the limit that it filled. slow/memory.py tries the tightest limits, and has to be run by hand.
 - That data from before renewals opens.
 - Restarts, crashes, power failures, a full disk, full memory and requests that overlap.
 

@@ -11,6 +11,7 @@ import server/config
 import server/rules
 import server/saved_state
 import ./forgetting
+import ./memory
 import ./networks { Networks, Pools }
 import ./policy { Policy, RetryCount }
 import ./pseudonyms { Pseudonymizer }
@@ -57,6 +58,10 @@ spec fn keys_were_told_apart() -> Bool {
     }
   }
 }
+
+// The server only listens if the data that it has opened leaves it room to work.
+claim before memory.has_room_to_start() { saved_state.Database.open_in returned _ }
+claim before net.listen_udp(_) { memory.has_room_to_start returned true }
 
 // A verdict, an exemption or an erasure can only be reached through the signature check.
 claim never uses State.attempt except [Service.check_attempt]
@@ -152,6 +157,10 @@ fn main() {
   }
 
   with saved_state.Store = database.open_in(options.data.path(), forgetting.store_options) {
+    if not memory.has_room_to_start() {
+      fail settings.invalid("STET_MEMORY", "the memory limit is too low for the data, so raise it")
+    }
+
     database.upkeep().run(() => {
       adopt_key(pseudonyms)
       with Rewrites = Ledger(), Rewriter = semaphore.Semaphore.new(1) {
