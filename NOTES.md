@@ -34,6 +34,7 @@
 - An erasure reaches every record whose sender counts as that address. If it looks like a bounce address, that includes other addresses' records, and those senders have to wait again.
 - The clocks are trusted. If they were all an hour fast and are put right, a sender who was deferred then waits an hour longer, and a record is kept an hour longer. If the server's clock is wrong by more than a record's lifetime, either way and even briefly, the record is removed. If it's set back by the delay or more, copies of an erased attempt and its retry can count again.
 - A network has no quota, so one can fill the memory. Unfamiliar mail is then let through, and so is known mail without being renewed, with a line in the log for each message, until records expire.
+- Past 80% of the memory limit, nothing is saved but removals. So a renewal gets `ACCEPT unsaved`, and a request that would change an exemption gets `ERROR unsaved`, even a withdrawal.
 - BATV is only understood with its tag first.
 - Case, Unicode form, quotes, a `+tag`, a final dot, and BATV or SRS wrapping don't make an address a different one. Aliases do, so each has to be erased separately. So do ß for ss, Turkish ı for i, and in a domain ς for σ.
 - Brackets and white space are only taken off the address as it was sent, before those rules apply. So any inside its quotes or its wrapping stay.

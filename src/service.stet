@@ -6,6 +6,7 @@ import server/saved_state
 import ./addresses
 import ./forgetting
 import ./greylist { Verdict }
+import ./memory
 import ./networks { Networks }
 import ./patterns { Pattern }
 import ./policy { Policy }
@@ -121,12 +122,16 @@ fn Service.check_attempt(self, attempt: Attempt, at: Moment) -> Reply {
     of_recipient: @domains_of(recipient) + [@pseudonyms.of_name(patterns.name_of(recipient))],
   }
 
+  may_save = memory.has_room_to_save()
+
   // A shutdown waits for this, so that it isn't taken for a failure of the disk.
   verdict = tasks.uncanceled(save_time_limit, () => {
-    database.change(
-      rules.no_caller(),
-      (state, tx) => state.attempt(relationship, groups, at, tx.now, @policy),
-    )
+    database.change(rules.no_caller(), (state, tx) => {
+      before = state.record_of(relationship)
+      judged = state.attempt(relationship, groups, at, tx.now, @policy)
+      if not may_save and state.record_of(relationship) != before { fail memory.full() }
+      judged
+    })
   }) catch e {
     // To defer a sender who can't be remembered would defer each of its retries too.
     Log.line("can't save a verdict, so the mail is accepted: {e}")
@@ -175,11 +180,14 @@ fn Service.exempt(self, selection: Selection, length: Duration, at: Moment) -> R
     recipient: @pseudonym_of(selection.recipient),
   }
 
+  may_save = memory.has_room_to_save()
   end = tasks.uncanceled(save_time_limit, () => {
-    database.change(
-      rules.no_caller(),
-      (state, tx) => state.exempt(scope, at, length, tx.now, @policy),
-    )
+    database.change(rules.no_caller(), (state, tx) => {
+      before = state.exemption_of(scope)
+      decided = state.exempt(scope, at, length, tx.now, @policy)
+      if not may_save and state.exemption_of(scope) != before { fail memory.full() }
+      decided
+    })
   }) catch e {
     Log.line("can't save an exemption: {e}")
     return :not_exempted

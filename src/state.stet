@@ -89,6 +89,10 @@ pub fn State.adopt_key(edit self, fingerprint: Pseudonym) -> Bool {
   @key_fingerprint == fingerprint
 }
 
+pub fn State.record_of(self, relationship: Relationship) -> Record? { @records.get(relationship) }
+
+pub fn State.exemption_of(self, scope: Scope) -> Exemption? { @exemptions.get(scope) }
+
 // Whether this relationship is one of the network's successful retries, and is still remembered.
 spec fn State.vouches(
   self,
