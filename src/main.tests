@@ -1482,3 +1482,24 @@ test "a sender who was known before there were renewals can be renewed" {
     expect ask_at(p + 40 * one_day, from: "new@far.test") == "DEFER 300"
   })
 }
+
+test "a source route or a byte order mark doesn't hide an address from a retry or an erasure" {
+  routed = "<@a.test,@b.test:eva@example.ch>"
+  erased = each("eva@example.ch", "\u{feff}eva@example.ch", "<@relay.test:eva@example.ch>")
+  with_server(() => {
+    t = unix_time()
+    expect ask_at(t, to: routed) == "DEFER 300"
+    expect ask_at(t + 10, from: "@relay.test:bo@far.test", to: "eva@example.ch") == "DEFER 290"
+    expect erase(erased) == "ERASED"
+    expect ask_at(t + 20, to: routed) == "DEFER 300"
+  })
+}
+
+test "an exemption with a source route is for the address, and not the relay" {
+  with_server(() => {
+    t = unix_time()
+    expect exempt("* * @relay.test:eva@example.ch 900", t) == "EXEMPTED {t + 900}"
+    expect ask(to: "eva@example.ch") == "ACCEPT exempt"
+    expect ask(to: "urs@relay.test") == "DEFER 300"
+  })
+}
