@@ -1,4 +1,4 @@
-import ./surroundings { Surrounding, surrounded, white_space }
+import ./surroundings { Route, Surrounding, routed, surrounded, white_space }
 
 test "every spelling of a mailbox is the same mailbox, and the same sender" {
   spelling = each(
@@ -105,6 +105,7 @@ type Piece =
   | prefix(u8)
   | equals
   | at
+  | colon
   | plus
   | quote
   | backslash
@@ -118,6 +119,7 @@ fn Piece.text(self) -> Text {
     :prefix(choice) => ["srs0", "srs1", "prvs=", "btv1==", "bounce"][choice % 5]
     :equals => "="
     :at => "@"
+    :colon => ":"
     :plus => "+"
     :quote => `"`
     :backslash => `\`
@@ -179,9 +181,11 @@ test "no wrappings, in any order, make any mailbox another" (
   var wrapped = plain
   for wrapping in wrappings { wrapped = wrapping.around(wrapped) }
 
-  // A name only keeps the white space that it begins with while it's wrapped.
-  keeps_space = not wrappings.is_empty() and white_space.any(it => plain.local.starts_with("{it}"))
-  simplest = if keeps_space { Wrapping.quotes.around(plain) } else { plain }
+  // A name only keeps the white space or the route that it begins with while it's wrapped.
+  has_space = white_space.any(it => plain.local.starts_with("{it}"))
+  has_route = plain.local.starts_with("@") and plain.local.cut(':').1 is some(rest) and rest != ""
+  keeps_start = not wrappings.is_empty() and (has_space or has_route)
+  simplest = if keeps_start { Wrapping.quotes.around(plain) } else { plain }
   expect mailbox(wrapped.text()) == mailbox(simplest.text())
   expect sender(wrapped.text()) == sender(simplest.text())
 }
@@ -195,7 +199,36 @@ test "no brackets or white space around any address make it another" (
   expect sender(surrounded(address, surroundings)) == sender(address)
 }
 
-test "a character beside an address is only ignored if it's white space" {
+test "no source routes before any address make it another" (
+  name: List<Piece>,
+  surroundings: List<Surrounding>,
+  routes: List<Route>,
+) {
+  address = "{name.map(piece => piece.text()).join("")}a@example.ch"
+  text = routed(surrounded(address, surroundings), routes)
+  expect mailbox(text) == mailbox(address) and sender(text) == sender(address)
+}
+
+test "what only resembles a source route stays" {
+  text = each(
+    "@relay.test:",
+    "@relay.test:eva",
+    "@relay.test:eva@",
+    "@relay.test:@example.ch",
+    "@relay.test:eva@example.ch@",
+    "@relay.test,eva@example.ch",
+    "relay.test:eva@example.ch",
+    `"@relay.test:eva"@example.ch`,
+    "eva@[IPv6:2001:db8::1]",
+  )
+  expect bare(text) == text
+}
+
+test "a source route ends at the first colon" {
+  expect bare("@relay.test:a:b@example.ch") == "a:b@example.ch"
+}
+
+test "a character beside an address is only ignored if it's white space or a byte order mark" {
   for code in 0..=0xffff {
     char = Char.of(u32(code)) else continue
     is_space = white_space.has(char)

@@ -9,7 +9,7 @@ import server/scenarios {
   power_loss, read_file_bytes, run_command, send_sigterm, set_disk_fault, start, stored_rows,
   udp_connect_to, wait, write_bytes, write_file,
 }
-import ./surroundings { Surrounding, surrounded }
+import ./surroundings { Route, Surrounding, routed, surrounded }
 
 with scenarios
 
@@ -1503,3 +1503,25 @@ test "an exemption with a source route is for the address, and not the relay" {
     expect ask(to: "urs@relay.test") == "DEFER 300"
   })
 }
+
+test "no source route changes a verdict, what an exemption covers, or what an erasure removes" (
+  in_mail: Route,
+  in_exemption: Route,
+  in_erasure: Route,
+) {
+  (bo, ann) = ("bo@far.test", "ann@example.ch")
+  with_server(() => {
+    for erased in [bo, ann] {
+      t = unix_time()
+      expect ask_at(t, from: via(in_mail, bo), to: via(in_mail, ann)) == "DEFER 300"
+      expect ask_at(t + 10) == "DEFER 290"
+      expect send(sign("{t}\tEXEMPT\t*\t{via(in_exemption, bo)}\t{via(in_exemption, ann)}\t900"))
+        == "EXEMPTED {t + 900}"
+      expect ask() == "ACCEPT exempt"
+      expect erase(via(in_erasure, erased)) == "ERASED"
+      expect record_count() == 0 and exemption_count() == 0
+    }
+  })
+}
+
+fn via(route: Route, address: Str) -> Text { routed(address, [route]).replace("\t", " ") }

@@ -1,9 +1,10 @@
 // What a mail server or an operator may put around an address.
 
-// Unicode's White_Space, written out so that the tests don't share the code's list.
+// Unicode's White_Space and the byte order mark, written out so that the tests don't share the
+// code's list.
 pub const white_space: List<Char> = (
   "\t\n\u{b}\u{c}\r \u{85}\u{a0}\u{1680}\u{2000}\u{2001}\u{2002}\u{2003}\u{2004}\u{2005}\u{2006}"
-    + "\u{2007}\u{2008}\u{2009}\u{200a}\u{2028}\u{2029}\u{202f}\u{205f}\u{3000}"
+    + "\u{2007}\u{2008}\u{2009}\u{200a}\u{2028}\u{2029}\u{202f}\u{205f}\u{3000}\u{feff}"
 ).char_list()
 
 pub type Surrounding = brackets | space_before(u8) | space_after(u8)
@@ -17,6 +18,19 @@ pub fn surrounded(address: Str, surroundings: [Surrounding]) -> Text {
       :space_before(choice) => "{white_space[choice % white_space.size]}{text}"
       :space_after(choice) => "{text}{white_space[choice % white_space.size]}"
     }
+  }
+
+  text
+}
+
+// A source route through these relays, and what's put around the address that has it.
+pub data Route { relays: List<Text>, surroundings: List<Surrounding> }
+
+// `address` needs something on each side of its last @. The first of the routes is the innermost.
+pub fn routed(address: Str, routes: [Route]) -> Text {
+  var text: Text = address
+  for route in routes {
+    text = surrounded("@{route.relays.join(",@").replace(":", "")}:{text}", route.surroundings)
   }
 
   text
