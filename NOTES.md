@@ -12,7 +12,7 @@
 5. Everything that's remembered, including a network's trust, is forgotten when the retention policy says.
 6. Once a recipient's records are erased, their address appears nowhere in the saved state.
 7. Only the provider's own machines can ask for a verdict, an exemption or an erasure.
-8. Brackets or white space around an address never change a verdict, what an exemption covers, or what an erasure removes.
+8. Brackets, white space, a byte order mark or a source route around an address never change a verdict, what an exemption covers, or what an erasure removes.
 9. The server never runs with one secret for both keys.
 10. `ERASED` is only given once the address's records have left the files.
 11. The latest request for an exemption decides, in whatever order and however often requests arrive, unless an erasure comes between them.
@@ -37,8 +37,8 @@
 - Past 80% of the memory limit, nothing is saved but removals. So a renewal gets `ACCEPT unsaved`, and a request that would change an exemption gets `ERROR unsaved`, even a withdrawal.
 - BATV is only understood with its tag first.
 - Case, Unicode form, quotes, a `+tag`, a final dot, and BATV or SRS wrapping don't make an address a different one. Aliases do, so each has to be erased separately. So do ß for ss, Turkish ı for i, and in a domain ς for σ.
-- Brackets and white space are only taken off the address as it was sent, before those rules apply. So any inside its quotes or its wrapping stay.
-- A record that an earlier version saved with brackets or white space around an address can't be matched or erased by that address, and is left to expire.
+- Brackets, white space, byte order marks and source routes are only taken off the address as it was sent, before those rules apply. So any inside its quotes or its wrapping stay. What follows a route is read as if it had been sent alone, so it loses its own brackets, or a second route.
+- A record or an exemption that an earlier version saved with any of those as part of an address can't be matched or erased by that address, and is left to expire.
 - A sender's words that have digits are ignored if `bounce`, `bounces` or `return` is a word of its local part or the first label of its domain. A local part with a word of 16 or more hex digits is ignored altogether.
 - Where pools overlap, the narrowest range wins. The same range in two pools is refused, even if one has its IPv4-mapped form. Renaming a pool makes it a new network.
 - An erasure removes the trust that its records gave. It doesn't remove the mail received by other addresses that count as the same sender.

@@ -50,7 +50,8 @@ A request is one datagram of up to 8,192 bytes, and its fields are separated by 
 
 - SIGNATURE is the HMAC-SHA-256, in hex, of all that follows the first tab, apart from an optional final newline. A datagram that's too long or wrongly signed gets no reply.
 - TIME is when the mail server saw the attempt, in Unix seconds. **If no reply comes, send the same bytes again.** A copy is told from a retry by its time.
-- White space at either end of an address, as Unicode defines it, and pairs of `<>` around the whole of it are ignored. The signature still covers them. A tab always ends a field, so replace any in or beside an address with a space.
+- White space, as Unicode defines it, and byte order marks (U+FEFF) at either end of an address are ignored, and so are pairs of `<>` around the whole of it. The signature still covers them. A tab always ends a field, so replace any in or beside an address with a space.
+- A source route is then ignored too, as in `<@relay.test:eva@example.ch>`. It runs from a leading `@` to the first colon, and is only a route if what follows has something on each side of its last `@`.
 - SENDER is empty, or `<>`, for a bounce. A RECIPIENT or an ADDRESS with nothing left gets `ERROR malformed`.
 - A lone bracket stays, and so do spaces and brackets within an address. So `Eva <eva@example.ch>` isn't understood: it counts as another address, and its erasure gets `ERASED` but leaves Eva's records.
 - BATV is only understood with its tag first, as in `prvs=TAG=ann@example.ch`. So `prvs=ann=TAG@example.ch` isn't taken for Ann's address, by a retry or by an erasure.
@@ -107,7 +108,7 @@ An exemption covers the mail that matches all three fields:
 | `@DOMAIN` | SENDER, RECIPIENT | Any address at that domain or under it. It has one to ten labels, none empty |
 | `NAME@` | RECIPIENT | That mailbox name at any domain, or with none |
 
-- Brackets and white space around SENDER and RECIPIENT are ignored. Any other form, or use of `*`, gets `ERROR malformed`. These forms mean nothing special in a `CHECK` or an `ERASE`.
+- What's ignored around an address is ignored around SENDER and RECIPIENT. Any other form, or use of `*`, gets `ERROR malformed`. These forms mean nothing special in a `CHECK` or an `ERASE`.
 - SECONDS has one to nine digits. The exemption ends that long after TIME, or the retention after it if that's sooner. It covers each `CHECK` that's dated before its end, but with a SECONDS of 0 it covers nothing.
 - Requests whose three fields mean the same are about one exemption. The latest TIME decides, and in a tie the one that ends first. So to bring back or lengthen one, use a later TIME, and look at the END that you get.
 - Any one exemption is enough, so withdrawing a narrow one makes no hole in a wide one.
@@ -172,7 +173,7 @@ These limits apply throughout:
 
 ## What's only tested
 - Reading a request's fields, accepting every right signature, and wording the reply.
-- Finding a client's pool, and giving each address one spelling: that brackets and white space around it are ignored, which other spellings are one mailbox, and which bounce addresses are one sender. The proofs take those answers as they come, and take it that each name has one hash of its own.
+- Finding a client's pool, and giving each address one spelling: that brackets, white space, byte order marks and source routes around it are ignored, which other spellings are one mailbox, and which bounce addresses are one sender. The proofs take those answers as they come, and take it that each name has one hash of its own.
 - Which form an exemption's fields have, and which client, domain or name it's saved under. That a longer retention doesn't lengthen it. That verdicts stay quick with 100,000 exemptions and the longest addresses.
 - Trust with a `--trust-after` of over 20. That's counted in a faster way, which tells networks apart by 64 bits of their hashes.
 - Overlapping erasures in the running server. The proofs cover every order of their steps, but take it that the steps happen one at a time. That erasures don't hold verdicts up is tested by slow/erasures.py, which has to be run by hand.

@@ -4,20 +4,35 @@ import smtp
 import unicode
 
 const bounce_words: List<Text> = ["bounce", "bounces", "return"]
+const byte_order_mark = "\u{feff}"
 const min_message_id_size = 16
 const srs_separators = ascii_set("=+-")
 const word_separators = ascii_set("-._=/")
 
 data Address { local: Text, domain: Text }
 
-// Returns an address without the white space and the pairs of angle brackets around it.
+// Returns an address without what's around it: white space, byte order marks, pairs of angle
+// brackets and source routes.
 pub fn bare(text: Str) -> Str {
   var address = unicode.trim(text)
-  while address.strip_prefix("<")?.strip_suffix(">") is some(inner) {
-    address = unicode.trim(inner)
-  }
+  while peeled(address) is some(inner) { address = unicode.trim(inner) }
 
   address
+}
+
+// Takes off one mark, pair of brackets or route, or returns none if there isn't one.
+fn peeled(text: Str) -> Str? {
+  text.strip_prefix(byte_order_mark)
+    else text.strip_suffix(byte_order_mark)
+    else text.strip_prefix("<")?.strip_suffix(">")
+    else after_route(text)
+}
+
+// A source route lists relays, as in @a.test,@b.test:ann@example.ch.
+fn after_route(text: Str) -> Str? {
+  address = try (try text.strip_prefix("@")).cut(':').1
+  (local, some(domain)) = address.cut_last('@') else return none
+  if local.is_empty() or domain.is_empty() { none } else { address }
 }
 
 // Returns the mailbox behind an address, bare and with no case, quotes, +tag, BATV or SRS.

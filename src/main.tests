@@ -1504,10 +1504,13 @@ test "an exemption with a source route is for the address, and not the relay" {
   })
 }
 
+// Two of these fit in a datagram.
+type ShortRoute = Route where routed("", [it]).size <= 4_000
+
 test "no source route changes a verdict, what an exemption covers, or what an erasure removes" (
-  in_mail: Route,
-  in_exemption: Route,
-  in_erasure: Route,
+  in_mail: ShortRoute,
+  in_exemption: ShortRoute,
+  in_erasure: ShortRoute,
 ) {
   (bo, ann) = ("bo@far.test", "ann@example.ch")
   with_server(() => {

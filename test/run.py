@@ -45,6 +45,12 @@ def surrounded_attempt(size):
     return attempt % (b"< " * pairs, b">" * pairs + b" " * spaces)
 
 
+def routed_attempt(size):
+    """The same, with a long domain behind many routes, each of which has to look past it."""
+    attempt = b"CHECK\t192.0.2.1\tbo@far.test\t" + b"@:" * 2000 + b"urs@"
+    return attempt + b"x" * (size - len(sign(attempt)))
+
+
 def expect_private_files():
     folder = pathlib.Path("data")
     modes = {path.name: stat.filemode(path.stat().st_mode) for path in [folder, *folder.iterdir()]}
@@ -57,7 +63,7 @@ def test_load():
 
         fillers = [b"a", b"prvs==", b"srs0====", b"\xff", "\u0308\u0323".encode(), b"bounce-1-"]
         largest = [padded_attempt(filler, MAX_DATAGRAM_SIZE) for filler in fillers]
-        largest.append(surrounded_attempt(MAX_DATAGRAM_SIZE))
+        largest += [surrounded_attempt(MAX_DATAGRAM_SIZE), routed_attempt(MAX_DATAGRAM_SIZE)]
         expect("largest datagrams", largest, {"DEFER": len(largest)})
         wait_ends = time.time() + DELAY
         expect_private_files()
