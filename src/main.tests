@@ -1528,3 +1528,17 @@ test "no source route changes a verdict, what an exemption covers, or what an er
 }
 
 fn via(route: Route, address: Str) -> Text { routed(address, [route]).replace("\t", " ") }
+
+test "the empty sender can't be erased under another spelling" {
+  with_server(() => {
+    t = unix_time()
+    expect ask_at(t, from: "", to: "eva@example.ch") == "DEFER 300"
+    expect exempt("* <> urs@example.ch 900", t) == "EXEMPTED {t + 900}"
+    for address in ["@", "<@>", `""`, "@.", "prvs=0001aaaaaa=@"] {
+      expect erase(address) == "ERROR malformed"
+    }
+
+    expect ask_at(t + 10, from: "", to: "eva@example.ch") == "DEFER 290"
+    expect ask_at(t + 10, from: "", to: "urs@example.ch") == "ACCEPT exempt"
+  })
+}
