@@ -50,6 +50,14 @@ pub fn Service.respond(self, datagram: [u8]) -> Text? {
     @was_signed(datagram, Request { at, command: :erase(address) })
   }
 
+  // Everyone's bounces have the empty sender, so no erasure may count as that.
+  claim before Service.erase(_, address, _) { addresses.sender(address) != addresses.sender("") }
+
+  // A request that's called malformed removes nothing.
+  claim before Reply.to_datagram(worded, _) {
+    if worded is :malformed { Service.erase never called }
+  }
+
   claim if succeeds and result is not none {
     any protocol.open_envelope(_) returned some(envelope) {
       envelope.is_verified(datagram, @request_key)
