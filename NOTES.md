@@ -21,6 +21,7 @@
 14. A known sender whose mail is always less than the retention apart never waits again, unless its record is erased. Only mail whose renewal was saved counts.
 15. A known sender who stops writing is forgotten one retention period after its latest mail.
 16. A server that says it's listening answers, erases and forgets, with any memory limit of `64M` or more.
+17. An erasure that's refused as malformed removes nothing, and no erasure removes a record or an exemption just because its sender is empty.
 
 ## Other rules
 - The policy is set by flags. By default a sender waits 5 minutes, has 2 days to retry, and is then remembered for 30 days after its latest mail.

@@ -52,7 +52,7 @@ A request is one datagram of up to 8,192 bytes, and its fields are separated by 
 - TIME is when the mail server saw the attempt, in Unix seconds. **If no reply comes, send the same bytes again.** A copy is told from a retry by its time.
 - White space, as Unicode defines it, and byte order marks (U+FEFF) at either end of an address are ignored, and so are pairs of `<>` around the whole of it. The signature still covers them. A tab always ends a field, so replace any in or beside an address with a space.
 - A source route is then ignored too, as in `<@relay.test:eva@example.ch>`. It runs from a leading `@` to the first colon, and is only a route if what follows has something on each side of its last `@`.
-- SENDER is empty, or `<>`, for a bounce. A RECIPIENT or an ADDRESS with nothing left gets `ERROR malformed`.
+- SENDER is empty, or `<>`, for a bounce. A RECIPIENT with nothing left gets `ERROR malformed`, and so does any ADDRESS that counts as the empty sender, such as `<>`, `@` or `""`.
 - A lone bracket stays, and so do spaces and brackets within an address. So `Eva <eva@example.ch>` isn't understood: it counts as another address, and its erasure gets `ERASED` but leaves Eva's records.
 - BATV is only understood with its tag first, as in `prvs=TAG=ann@example.ch`. So `prvs=ann=TAG@example.ch` isn't taken for Ann's address, by a retry or by an erasure.
 
@@ -159,7 +159,8 @@ These limits apply throughout:
 - It removes the records and exemptions that have that address as their recipient or their sender, and no others. Bounce addresses that count as one sender are erased together.
 - `ERASED` is only given once all of them are removed, that's saved, and a rewrite of the files has succeeded. A `CHECK` or an `EXEMPT` that overlaps the erasure, or a late copy of one, may make a new record.
 - Erasures may share a rewrite, but each only relies on one that began after its own removal.
-- A stale erasure removes nothing, and a fresh one is only refused if it can't be finished.
+- No erasure is carried out for an address that counts as the empty sender.
+- An erasure that's stale or malformed removes nothing, and any other is only refused if it can't be finished.
 
 **Signatures:**
 - A datagram gets a reply, a verdict, an exemption or an erasure only if its first field is the HMAC, under REQUEST_KEY, of all that follows the first tab, apart from a final newline. What's carried out is what was read from those bytes, and the reply is worded from what came of it.

@@ -50,6 +50,8 @@ pub fn sender(text: Str) -> Text {
   Address { ..address, local: address.local_without_ids() }.text()
 }
 
+pub fn is_empty_sender(text: Str) -> Bool { sender(text) == sender("") }
+
 // The rule in NOTES.md, written out so that it doesn't share the code's words or its size of an id.
 spec fn Address.may_have_ids(self) -> Bool {
   (@domain.cut('.').0 is "bounce" | "bounces" | "return")

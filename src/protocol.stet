@@ -55,6 +55,8 @@ pub fn open_envelope(datagram: [u8], key: keys.Key) -> Envelope? {
 }
 
 pub fn Envelope.request(self) -> Request? {
+  claim if result?.command is some(:erase(address)) { not addresses.is_empty_sender(address) }
+
   (seconds, rest) = @body.cut('\t')
   at = try Moment.checked_from_seconds(try seconds.to_int())
 
@@ -63,6 +65,8 @@ pub fn Envelope.request(self) -> Request? {
 }
 
 fn parse_command(text: Str) -> Command? {
+  claim if result is some(:erase(address)) { not addresses.is_empty_sender(address) }
+
   match text.split('\t').list() {
     ["CHECK", client, sender, recipient] if not addresses.bare(recipient).is_empty() =>
       :check(Attempt { client: try addr.parse(client), sender, recipient })
@@ -70,7 +74,7 @@ fn parse_command(text: Str) -> Command? {
       try parse_selection(client, sender, recipient),
       Duration.from_seconds(try seconds.parse_digits(10)),
     )
-    ["ERASE", address] if not addresses.bare(address).is_empty() => :erase(address)
+    ["ERASE", address] if not addresses.is_empty_sender(address) => :erase(address)
     else => none
   }
 }
