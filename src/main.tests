@@ -1542,3 +1542,46 @@ test "the empty sender can't be erased under another spelling" {
     expect ask_at(t + 10, from: "", to: "urs@example.ch") == "ACCEPT exempt"
   })
 }
+
+// Like `send(request(command))`, but with one byte for each character.
+fn send_in_latin_1(command: Str) -> Text {
+  body = "{unix_time()}\t{command}".char_list().map(char => u8(Int(char)))
+  signature = codec.hex(sha256.hmac(request_key, body).to_send())
+  udp_connect_to("mx", 8090)
+  reply = write_bytes("mx", concat([signature, "\t", body]), 5s).bytes().utf8_lossy()
+  reply.trim_prefix("{signature}\t").trim_end().replace("\t", " ")
+}
+
+test "an erasure in Latin-1, or of two addresses, is refused" {
+  with_server(() => {
+    t = unix_time()
+    expect ask_at(t, to: "eva@zürich.ch") == "DEFER 300"
+    expect send_in_latin_1("ERASE\teva@zürich.ch") == "ERROR malformed"
+    for separator in [",", "\n", " "] {
+      expect erase("eva@zürich.ch{separator}urs@example.ch") == "ERROR malformed"
+    }
+
+    expect ask_at(t + 10, to: "eva@zürich.ch") == "DEFER 290"
+  })
+}
+
+test "an address that can't be erased still gets a verdict, and can be exempt" {
+  address = each("eva@zürich.ch", "eva@example.ch,urs@example.ch")
+  mail = "CHECK\t192.0.2.1\tbo@far.test\t{address}"
+  with_server(() => {
+    t = unix_time()
+    expect send_in_latin_1(mail) == "DEFER 300"
+    expect send_in_latin_1("EXEMPT\t*\t*\t{address}\t900") == "EXEMPTED {t + 900}"
+    expect send_in_latin_1(mail) == "ACCEPT exempt"
+  })
+}
+
+test "an address can be erased if its other @ is in quotes, or it has none" {
+  address = each(`"a@b"@example.ch`, "postmaster")
+  with_server(() => {
+    t = unix_time()
+    expect ask_at(t, to: address) == "DEFER 300"
+    expect erase(address) == "ERASED"
+    expect ask_at(t + 10, to: address) == "DEFER 300"
+  })
+}
