@@ -40,6 +40,7 @@
 - Case, Unicode form, quotes, a `+tag`, a final dot, and BATV or SRS wrapping don't make an address a different one. Aliases do, so each has to be erased separately. So do ß for ss, Turkish ı for i, and in a domain ς for σ.
 - Brackets, white space, byte order marks and source routes are only taken off the address as it was sent, before those rules apply. So any inside its quotes or its wrapping stay. What follows a route is read as if it had been sent alone, so it loses its own brackets, or a second route.
 - A record or an exemption that an earlier version saved with any of those as part of an address can't be matched or erased by that address, and is left to expire.
+- When an ADDRESS's `@` signs are counted, a backslash inside double quotes escapes the next character, and a quote that's never closed hides nothing.
 - A sender's words that have digits are ignored if `bounce`, `bounces` or `return` is a word of its local part or the first label of its domain. A local part with a word of 16 or more hex digits is ignored altogether.
 - Where pools overlap, the narrowest range wins. The same range in two pools is refused, even if one has its IPv4-mapped form. Renaming a pool makes it a new network.
 - An erasure removes the trust that its records gave. It doesn't remove the mail received by other addresses that count as the same sender.

@@ -53,6 +53,8 @@ A request is one datagram of up to 8,192 bytes, and its fields are separated by 
 - White space, as Unicode defines it, and byte order marks (U+FEFF) at either end of an address are ignored, and so are pairs of `<>` around the whole of it. The signature still covers them. A tab always ends a field, so replace any in or beside an address with a space.
 - A source route is then ignored too, as in `<@relay.test:eva@example.ch>`. It runs from a leading `@` to the first colon, and is only a route if what follows has something on each side of its last `@`.
 - SENDER is empty, or `<>`, for a bounce. A RECIPIENT with nothing left gets `ERROR malformed`, and so does any ADDRESS that counts as the empty sender, such as `<>`, `@` or `""`.
+- An ADDRESS also gets `ERROR malformed` if it isn't UTF-8, or has more than one `@` outside double quotes and any source route. A `CHECK` or an `EXEMPT` with such an address is still carried out, so **its record may have to be left to expire.**
+- Quotes around a whole address, as in a CSV file, aren't understood. So an erasure of `"eva@example.ch"`, or of a list of those, gets `ERASED` but leaves Eva's records.
 - A lone bracket stays, and so do spaces and brackets within an address. So `Eva <eva@example.ch>` isn't understood: it counts as another address, and its erasure gets `ERASED` but leaves Eva's records.
 - BATV is only understood with its tag first, as in `prvs=TAG=ann@example.ch`. So `prvs=ann=TAG@example.ch` isn't taken for Ann's address, by a retry or by an erasure.
 
@@ -67,7 +69,7 @@ The reply is the request's signature, a tab, one of these and a newline:
 | `EXEMPTED` `END` | The request that decides this exemption is saved, and ends then, in Unix seconds |
 | `ERASED` | The address's records and exemptions are gone, from the files too. That can take seconds |
 | `ERROR` `stale` | TIME is further from this machine's clock than the tolerance |
-| `ERROR` `malformed` | The request can't be read |
+| `ERROR` `malformed` | The request can't be read, or its ADDRESS can't be erased. Nothing is changed |
 | `ERROR` `unsaved` | The exemption wasn't saved, or the erasure didn't finish, so ask again |
 
 A mail server that gets an error or no reply should accept the mail.
@@ -173,7 +175,7 @@ These limits apply throughout:
 - Ignoring a bounce address's numbers never changes its domain, and leaves alone any sender with no bounce word and no word of 16 or more hex digits. Such a sender can still be merged with others: `#@far.test` counts as the same sender as `0100018d2f3a4b5c@far.test`.
 
 ## What's only tested
-- Reading a request's fields, accepting every right signature, and wording the reply.
+- Reading a request's fields, refusing an ADDRESS that's a list or isn't UTF-8, accepting every right signature, and wording the reply.
 - Finding a client's pool, and giving each address one spelling: that brackets, white space, byte order marks and source routes around it are ignored, which other spellings are one mailbox, and which bounce addresses are one sender. The proofs take those answers as they come, and take it that each name has one hash of its own.
 - Which form an exemption's fields have, and which client, domain or name it's saved under. That a longer retention doesn't lengthen it. That verdicts stay quick with 100,000 exemptions and the longest addresses.
 - Trust with a `--trust-after` of over 20. That's counted in a faster way, which tells networks apart by 64 bits of their hashes.

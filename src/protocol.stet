@@ -59,14 +59,14 @@ pub fn Envelope.request(self) -> Request? {
 
   (seconds, rest) = @body.cut('\t')
   at = try Moment.checked_from_seconds(try seconds.to_int())
-
-  // Strangers choose the addresses, so one that isn't UTF-8 still gets a verdict.
-  Request { at, command: try parse_command((try rest).utf8_lossy()) }
+  Request { at, command: try parse_command(try rest) }
 }
 
-fn parse_command(text: Str) -> Command? {
+fn parse_command(bytes: [u8]) -> Command? {
   claim if result is some(:erase(address)) { not addresses.is_empty_sender(address) }
 
+  // Strangers choose the addresses, so one that isn't UTF-8 still gets a verdict.
+  text = bytes.utf8_lossy()
   match text.split('\t').list() {
     ["CHECK", client, sender, recipient] if not addresses.bare(recipient).is_empty() =>
       :check(Attempt { client: try addr.parse(client), sender, recipient })
@@ -74,9 +74,14 @@ fn parse_command(text: Str) -> Command? {
       try parse_selection(client, sender, recipient),
       Duration.from_seconds(try seconds.parse_digits(10)),
     )
-    ["ERASE", address] if not addresses.is_empty_sender(address) => :erase(address)
+    ["ERASE", address] if bytes.utf8() is not none and is_erasable(address) => :erase(address)
     else => none
   }
+}
+
+// To erase a list would remove nobody's records, and the empty sender's are everyone's bounces.
+fn is_erasable(address: Str) -> Bool {
+  not addresses.is_list(address) and not addresses.is_empty_sender(address)
 }
 
 fn parse_selection(client: Str, sender: Str, recipient: Str) -> Selection? {
