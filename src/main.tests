@@ -827,6 +827,7 @@ test "a mistake in the pools is refused" {
     `{"a": ["10.1.2.3/8"]}`,
     `{"a": ["10.0.0.0/8"], "b": ["10.0.0.0/8"]}`,
     `{"a": ["10.0.0.0/8"], "b": ["::ffff:10.0.0.0/104"]}`,
+    `{"a": ["64:ff9b::203.0.113.0/120", "198.51.100.0/24"], "b": ["203.0.113.0/24"]}`,
     "[",
   )
   with_no_server(mistake, () => {
@@ -1583,5 +1584,31 @@ test "an address can be erased if its other @ is in quotes, or it has none" {
     expect ask_at(t, to: address) == "DEFER 300"
     expect erase(address) == "ERASED"
     expect ask_at(t + 10, to: address) == "DEFER 300"
+  })
+}
+
+test "behind a translator, trust and exemptions are for the client's own IPv4 network" {
+  with_server(() => {
+    t = unix_time()
+    for (time, reply) in [(t, "DEFER 300"), (t + 300, "ACCEPT retried")] {
+      for i in 0..5 {
+        expect ask_at(time, "64:ff9b::192.0.2.1", to: "u{i}@example.ch") == reply
+      }
+    }
+
+    expect ask("64:ff9b::203.0.113.9", "cy@far.test") == "DEFER 300"
+    expect ask("192.0.2.77", "cy@far.test") == "ACCEPT trusted"
+    expect exempt("64:ff9b::198.51.100.1 * * 900", t + 300) == "EXEMPTED {t + 1_200}"
+    expect ask("198.51.100.2", "cy@far.test") == "ACCEPT exempt"
+    expect ask("64:ff9b::10.0.0.1", "cy@far.test") == "DEFER 300"
+  })
+}
+
+test "a pool's ranges and its clients may each be in their translated form" {
+  with_no_server(`{"a": ["64:ff9b::203.0.113.0/120", "198.51.100.0/24"]}`, () => {
+    start(places)
+    t = unix_time()
+    expect ask_at(t, "203.0.113.5") == "DEFER 300"
+    expect ask_at(t + 300, "64:ff9b::198.51.100.7") == "ACCEPT retried"
   })
 }
