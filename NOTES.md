@@ -22,6 +22,7 @@
 15. A known sender who stops writing is forgotten one retention period after its latest mail.
 16. A server that says it's listening answers, erases and forgets, with any memory limit of `64M` or more.
 17. An erasure that's refused as malformed removes nothing, and no erasure removes a record or an exemption just because its sender is empty.
+18. A client's translated form never changes a verdict, what an exemption covers, or what an erasure removes.
 
 ## Other rules
 - The policy is set by flags. By default a sender waits 5 minutes, has 2 days to retry, and is then remembered for 30 days after its latest mail.
@@ -42,7 +43,8 @@
 - A record or an exemption that an earlier version saved with any of those as part of an address can't be matched or erased by that address, and is left to expire.
 - When an ADDRESS's `@` signs are counted, a backslash inside double quotes escapes the next character, and a quote that's never closed hides nothing.
 - A sender's words that have digits are ignored if `bounce`, `bounces` or `return` is a word of its local part or the first label of its domain. A local part with a word of 16 or more hex digits is ignored altogether.
-- Where pools overlap, the narrowest range wins. The same range in two pools is refused, even if one has its IPv4-mapped form. Renaming a pool makes it a new network.
+- Where pools overlap, the narrowest range wins. The same range in two pools is refused, even if one has its IPv4-mapped or translated form. Renaming a pool makes it a new network.
+- A translated client is only in the pools that its IPv4 address is in, so not in `64:ff9b::/32`. What an earlier version saved under its IPv6 network is left to expire.
 - An erasure removes the trust that its records gave. It doesn't remove the mail received by other addresses that count as the same sender.
 - Erasures that overlap share rewrites of the files, and verdicts go on meanwhile. But if more are waiting than the server has workers, which is usually at least 512, new requests wait for a rewrite to end.
 - A rewrite needs room for a second copy of the files. On a full disk an erasure gets `ERROR unsaved`, and expired records stay in the files.

@@ -50,6 +50,7 @@ A request is one datagram of up to 8,192 bytes, and its fields are separated by 
 
 - SIGNATURE is the HMAC-SHA-256, in hex, of all that follows the first tab, apart from an optional final newline. A datagram that's too long or wrongly signed gets no reply.
 - TIME is when the mail server saw the attempt, in Unix seconds. **If no reply comes, send the same bytes again.** A copy is told from a retry by its time.
+- A CLIENT_IP in `64:ff9b::/96`, from an IPv4-to-IPv6 translator, counts as the IPv4 address in its last 32 bits, just as an IPv4-mapped one does. So does an exemption's CLIENT, and a pool's range within that prefix counts as its IPv4 range. **No other translator's prefix is recognized,** so behind one, all of IPv4 may be one network.
 - White space, as Unicode defines it, and byte order marks (U+FEFF) at either end of an address are ignored, and so are pairs of `<>` around the whole of it. The signature still covers them. A tab always ends a field, so replace any in or beside an address with a space.
 - A source route is then ignored too, as in `<@relay.test:eva@example.ch>`. It runs from a leading `@` to the first colon, and is only a route if what follows has something on each side of its last `@`.
 - SENDER is empty, or `<>`, for a bounce. A RECIPIENT with nothing left gets `ERROR malformed`, and so does any ADDRESS that counts as the empty sender, such as `<>`, `@` or `""`.
