@@ -1,8 +1,7 @@
 # Notes
 
 ## Open questions
-1. Should mail that's accepted as `exempt` renew a record that's still waiting? Renewal was asked for whenever a `CHECK` is accepted, but rule 12 says that exempt mail leaves no trace. Rule 12 is kept, so it renews nothing. Otherwise a sender who was let in once by a short exemption, which can be forged, could stay known for good.
-2. Should a renewal keep a network trusted? It's taken not to, since networks earn trust by successful retries. Regular correspondents no longer retry each month, so a network now needs other senders' retries to stay trusted.
+1. Should an erasure of `"eva@example.ch"`, with quotes around the whole address as in a CSV file, be refused? It has no `@` outside its quotes, and nor has a list of those. So it gets `ERASED`, and Eva's records stay. README.md warns of it.
 
 ## Rules that must always hold
 1. Mail from an unfamiliar sender on an untrusted network is deferred, if that can be saved and no exemption covers it.
@@ -23,6 +22,8 @@
 16. A server that says it's listening answers, erases and forgets, with any memory limit of `64M` or more.
 17. An erasure that's refused as malformed removes nothing, and no erasure removes a record or an exemption just because its sender is empty.
 18. A client's translated form never changes a verdict, what an exemption covers, or what an erasure removes.
+19. Exempt mail doesn't renew a waiting record.
+20. A renewal doesn't keep a network trusted.
 
 ## Other rules
 - The policy is set by flags. By default a sender waits 5 minutes, has 2 days to retry, and is then remembered for 30 days after its latest mail.

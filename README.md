@@ -41,6 +41,12 @@ A million records take about 500 MB of memory, or up to 650 MB once they've been
 
 If the saved data takes more than 82% of the memory limit, the server says that the limit is too low for it, and exits with code 2 before it listens. No record is lost, but none is swept either, so start it again with a higher limit. Data that was saved under a limit still starts under that limit.
 
+Take care with these:
+- **Draw each key separately.** Two that differ only by a newline pass as different.
+- **Mail servers should only ask about recipients that exist.** Otherwise a network can earn trust by retrying to made-up ones.
+- **Adding a pool makes its senders wait again,** even those that were known.
+- **Stop the server before you move its data.** Otherwise an erasure may be confirmed, and yet miss the copy.
+
 ## The protocol
 A request is one datagram of up to 8,192 bytes, and its fields are separated by tabs. Datagrams aren't encrypted, so keep them on a private network.
 
@@ -99,6 +105,8 @@ ask EXEMPT '*' '*' urs@example.ch 0           # withdraws Urs's exemption
 **A lasting exemption has to be sent again before it ends,** with a new TIME, since none outlasts the retention. A daily job will do.
 
 **Senders can be forged.** An exemption for `@bank.test` lets in anyone who claims to be the bank. So keep one like that short, name its recipient, and give a CLIENT if you know it.
+
+**An exemption for a tagged address is the whole mailbox's.** One for `urs+bank@example.ch` covers all of Urs's mail, and a short one can replace his lasting opt-out.
 
 An exemption covers the mail that matches all three fields:
 
