@@ -1,7 +1,7 @@
 #!/usr/bin/env python3
 """Checks that a server that listens also answers, erases and sweeps, however little memory its data
 leaves it. Each kind of data is tried with the lowest limit that it starts under, and with the limit
-that it filled. It needs a few minutes. To run it:
+that it filled. It needs about ten minutes. To run it:
 
     stet build && PROGRAM=$PWD/tmp/main PORT=10023 slow/memory.py
 """

@@ -51,6 +51,13 @@ def routed_attempt(size):
     return attempt + b"x" * (size - len(sign(attempt)))
 
 
+def largest_erasures():
+    room = MAX_DATAGRAM_SIZE - len(sign(b"ERASE\t"))
+    for filler in [b"@:", "\ufeff".encode(), b'"@"', b'\\"', b"a@b,", b"\xfc"]:
+        yield b"ERASE\t" + filler * ((room - 5) // len(filler)) + b"eva@x"
+    yield b"ERASE\t" + b"prvs==" * (room // 6)
+
+
 def expect_private_files():
     folder = pathlib.Path("data")
     modes = {path.name: stat.filemode(path.stat().st_mode) for path in [folder, *folder.iterdir()]}
@@ -76,6 +83,9 @@ def test_load():
         time.sleep(1)  # Only mail with a later time renews a record.
         expect("renewals", load(SENDERS), {"ACCEPT known": SENDERS})
         expect("largest renewals", largest, {"ACCEPT known": len(largest)})
+
+        expect("largest erasures", largest_erasures(), {"ERASED": 4, "ERROR malformed": 3},
+               resend_after=60)
 
         assert not files_have(b"example")
         expect_erasure(b"ann@example.ch")
