@@ -48,6 +48,7 @@ These are the ones that neither SPEC.md nor README.md gives.
 
 ### Erasure
 - An erasure removes the trust that its records gave. It doesn't remove the mail received by other addresses that count as the same sender.
+- An erasure doesn't reach an address that only has the person's inside it, such as a mailing list's `news-zoe=example.ch@list.test`.
 - A late copy of an `ERASE` is carried out again, so a sender who was deferred since the first one has to wait again.
 - When an ADDRESS's `@` signs are counted, a backslash inside double quotes escapes the next character, and a quote that's never closed hides nothing.
 - If more erasures are waiting than the server has workers, which is usually at least 512, new requests wait for a rewrite of the files to end.
@@ -62,5 +63,5 @@ These are the ones that neither SPEC.md nor README.md gives.
 
 ### Full memory or disk
 - Past 80% of the memory limit, nothing is saved but removals. So a request that would change an exemption gets `ERROR unsaved`, even a withdrawal. A request that changes nothing is answered as usual.
-- A network has no quota, so one can fill the memory. Unfamiliar mail is then let through, and so is known mail without being renewed, with a line in the log for each message, until records expire.
+- A network has no quota, so one can fill the memory. Unfamiliar mail is then let through, and so is known mail without being renewed, with a line in the log for each message, until records expire. If that lasts until a known sender's record has expired, the sender has to wait again.
 - A rewrite needs room for a second copy of the files. On a full disk an erasure gets `ERROR unsaved`, and expired records stay in the files.
