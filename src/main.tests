@@ -50,18 +50,26 @@ fn sign(body: Str, key: Str = request_key) -> Text {
   "{codec.hex(sha256.hmac(key, body).to_send())}\t{body}\n"
 }
 
-// Makes a datagram, as a mail server would whose clock is ahead by `skew`.
-fn request(command: Str, skew: Duration = 0s) -> Text {
-  sign("{checkpoint().at / 1000 + skew.seconds()}\t{command}")
+// The server's date, in whole seconds as a request has it.
+fn now() -> Moment { Moment.from_ms(checkpoint().at).round_down(1s) }
+
+// Moves the clock on to this time, unless it's there already.
+fn move_clock_to(time: Moment) {
+  if time > now() { move_clock(time - Moment.from_ms(checkpoint().at)) }
+}
+
+// Makes a datagram that's dated `at`, or else now.
+fn request(command: Str, at: Moment? = none, key: Str = request_key) -> Text {
+  sign("{(at else now()).seconds()}\t{command}", key)
 }
 
 fn attempt(
   client: Str = "192.0.2.1",
   from: Str = "bo@far.test",
   to: Str = "ann@example.ch",
-  skew: Duration = 0s,
+  at: Moment? = none,
 ) -> Text {
-  request("CHECK\t{client}\t{from}\t{to}", skew)
+  request("CHECK\t{client}\t{from}\t{to}", at)
 }
 
 // Returns the fields of the reply after its signature, with spaces between them.
@@ -73,8 +81,15 @@ fn send(datagram: Str, mail_server: Str = "mx") -> Text {
   fields.trim_end().replace("\t", " ")
 }
 
-fn ask(client: Str = "192.0.2.1", from: Str = "bo@far.test", to: Str = "ann@example.ch") -> Text {
-  send(attempt(client, from, to))
+// Sends mail now, or at its own time if that's still to come.
+fn ask(
+  client: Str = "192.0.2.1",
+  from: Str = "bo@far.test",
+  to: Str = "ann@example.ch",
+  at: Moment? = none,
+) -> Text {
+  if at is some(time) { move_clock_to(time) }
+  send(attempt(client, from, to, at))
 }
 
 // A socket for a request that meets faults. A late or second reply may be left in it, so nothing
@@ -224,15 +239,17 @@ test "of the copies of a retry that arrive together, only one counts" {
 
 test "a mail server whose clock is wrong is told so" {
   with_server(() => {
-    expect send(attempt(skew: each(-62s, 62s))) == "ERROR stale"
-    expect send(attempt(skew: each(-58s, 58s))) == "DEFER 300"
+    expect send(attempt(at: now() + each(-62s, 62s))) == "ERROR stale"
+    expect send(attempt(at: now() + each(-58s, 58s))) == "DEFER 300"
   })
 }
 
 test "a request that can't be read gets an error" {
   with_server(() => {
     expect send(request("HELLO")) == "ERROR malformed"
-    expect send(attempt(skew: 200_000_000h)) == "ERROR malformed"
+    beyond_any_date = now().seconds() + 200_000_000h.seconds()
+    expect send(sign("{beyond_any_date}\tCHECK\t192.0.2.1\tbo@far.test\tann@example.ch"))
+      == "ERROR malformed"
     expect ask(client: "192.0.2") == "ERROR malformed"
     expect erase("") == "ERROR malformed"
     expect ask(to: "") == "ERROR malformed"
@@ -251,7 +268,7 @@ test "a datagram that isn't properly signed gets no reply, and leaves no record"
       sign(body)[2..],
       "{sign(body)[..32]}\t{body}",
       "{sign(body).trim_end()}.evil.test",
-      sign(body).replace(body.cut('\t').0, "{checkpoint().at / 1000 + 1}"),
+      sign(body).replace(body.cut('\t').0, "{(now() + 1s).seconds()}"),
       sign(body).replace("192.0.2.1", "192.0.2.2"),
     ]
     for forgery in forgeries { expect send(forgery) == "no reply" }
@@ -267,8 +284,8 @@ test "an erasure that isn't properly signed gets no reply, and removes nothing" 
   with_server(() => {
     expect ask() == "DEFER 300"
     genuine = request("ERASE\turs@example.ch")
-    body = "{checkpoint().at / 1000}\tERASE\tann@example.ch"
-    expect send(each(genuine.replace("urs@", "ann@"), sign(body, key: pseudonym_key))) == "no reply"
+    wrongly_signed = request("ERASE\tann@example.ch", key: pseudonym_key)
+    expect send(each(genuine.replace("urs@", "ann@"), wrongly_signed)) == "no reply"
     expect record_count() == 1
   })
 }
@@ -692,7 +709,7 @@ test "no address or key is written when a request is refused or fails" {
   with_server(() => {
     since = checkpoint()
     expect ask() == "DEFER 300"
-    expect send(attempt(skew: 1h)) == "ERROR stale"
+    expect send(attempt(at: now() + 1h)) == "ERROR stale"
     expect ask(from: "bo@far.test\textra") == "ERROR malformed"
     expect send(attempt()[2..]) == "no reply"
     set_disk_fault(:error)
@@ -753,8 +770,8 @@ test "one secret for both keys is refused, before the data folder is made" {
     expect not main_host().run_function(() => io.exists("new"))
 
     start(flags + ["REQUEST_KEY={secret}", "PSEUDONYM_KEY={secret[..63]}e"])
-    body = "{checkpoint().at / 1000}\tCHECK\t192.0.2.1\tbo@far.test\tann@example.ch"
-    expect send(sign(body, key: secret)) == "DEFER 300"
+    mail = "CHECK\t192.0.2.1\tbo@far.test\tann@example.ch"
+    expect send(request(mail, key: secret)) == "DEFER 300"
     expect main_host().run_function(() => io.exists("new"))
   })
 }
@@ -808,10 +825,10 @@ test "a request's time may be as far off as --tolerance says" {
   (tolerance, direction) = (each(5s, 2m), each(-1, 1))
   with_server("--tolerance {tolerance}", () => {
     (too_far, near) = ((tolerance + 2s) * direction, (tolerance - 2s) * direction)
-    expect send(attempt(skew: too_far)) == "ERROR stale"
-    expect send(attempt(skew: near)) == "DEFER 300"
-    expect send(request("ERASE\tann@example.ch", too_far)) == "ERROR stale"
-    expect send(request("ERASE\tann@example.ch", near)) == "ERASED"
+    expect send(attempt(at: now() + too_far)) == "ERROR stale"
+    expect send(attempt(at: now() + near)) == "DEFER 300"
+    expect send(request("ERASE\tann@example.ch", now() + too_far)) == "ERROR stale"
+    expect send(request("ERASE\tann@example.ch", now() + near)) == "ERASED"
   })
 }
 
@@ -836,26 +853,21 @@ test "a mistake in the pools is refused" {
   })
 }
 
-fn unix_time() -> Int { checkpoint().at / 1000 }
-
-// Moves the clock on to this Unix time, unless it's there already.
-fn move_clock_to(time: Int) {
-  if time > unix_time() { move_clock(Duration.from_ms(time * 1000 - checkpoint().at)) }
-}
-
 // Spaces in `fields` stand for tabs.
-fn exemption(fields: Str, at: Int) -> Text { sign("{at}\tEXEMPT\t{fields.replace(" ", "\t")}") }
+fn exemption(fields: Str, at: Moment) -> Text { request("EXEMPT\t{fields.replace(" ", "\t")}", at) }
 
-fn exempt(fields: Str, at: Int) -> Text {
+fn exempt(fields: Str, at: Moment) -> Text {
   move_clock_to(at)
   send(exemption(fields, at), "operator")
 }
+
+fn exempted(end: Moment) -> Text { "EXEMPTED {end.seconds()}" }
 
 fn exemption_count() -> Size { stored_rows("exemptions").size }
 
 test "requests whose fields mean the same are about one exemption, and no others are" {
   with_server(() => {
-    t = unix_time()
+    t = now()
     for i, (one, same) in [
       ("* * ann@example.ch", "* <*> <Ann+x@Example.ch.>"),
       ("* ann@example.ch *", "* prvs=0001aaaaaa=ann@example.ch *"),
@@ -868,8 +880,8 @@ test "requests whose fields mean the same are about one exemption, and no others
       ("* * ann@", "* * ANN+x@"),
       ("* * ann@.", "* * Ann@."),
     ] {
-      expect exempt("{one} {100 + i}", t) == "EXEMPTED {t + 100 + i}"
-      expect exempt("{same} 600", t) == "EXEMPTED {t + 100 + i}"
+      expect exempt("{one} {100 + i}", t) == exempted(t + 1s * (100 + i))
+      expect exempt("{same} 600", t) == exempted(t + 1s * (100 + i))
       expect exemption_count() == i + 1
     }
   })
@@ -877,13 +889,13 @@ test "requests whose fields mean the same are about one exemption, and no others
 
 test "of the requests for an exemption that arrive together, the latest decides" {
   with_server(() => {
-    t = unix_time()
-    requests = [(t + 1, 900), (t + 2, 200), (t + 2, 100), (t, 0)]
+    t = now()
+    requests = [(t + 1s, 900), (t + 2s, 200), (t + 2s, 100), (t, 0)]
     _ = simulate(only: [], () => tasks.map_index(4, i => {
       send(exemption("* * ann@example.ch {requests[i].1}", requests[i].0), "operator-{i}")
     }))
 
-    expect exempt("* * ann@example.ch 600", t) == "EXEMPTED {t + 102}"
+    expect exempt("* * ann@example.ch 600", t) == exempted(t + 102s)
   })
 }
 
@@ -908,7 +920,7 @@ test "an exemption that can't be read gets an error" {
       "* * *",
       "* * * 60 60",
     ] {
-      expect exempt(fields, unix_time()) == "ERROR malformed"
+      expect exempt(fields, now()) == "ERROR malformed"
     }
 
     expect exemption_count() == 0
@@ -917,23 +929,23 @@ test "an exemption that can't be read gets an error" {
 
 test "neither an exemption nor its copy is confirmed until it's on the disk" {
   with_server(() => {
-    t = unix_time()
+    t = now()
     set_disk_fault(:slow(20s))
     for sender in ["first", "second"] {
       expect send(exemption("* * * 600", t), sender) == "no reply"
     }
 
     for sender in ["first", "second"] {
-      expect write_bytes(sender, "", 1m).bytes().ends_with("\tEXEMPTED\t{t + 600}\n")
+      expect write_bytes(sender, "", 1m).bytes().ends_with("\tEXEMPTED\t{(t + 600s).seconds()}\n")
     }
   })
 }
 
 test "an exemption's addresses, names, domains and networks are never written" {
   with_server(() => {
-    (t, since) = (unix_time(), checkpoint())
-    expect exempt("* @bank.test ann@example.ch 600", t) == "EXEMPTED {t + 600}"
-    expect exempt("192.0.2.1 bo@far.test postmaster@ 600", t) == "EXEMPTED {t + 600}"
+    (t, since) = (now(), checkpoint())
+    expect exempt("* @bank.test ann@example.ch 600", t) == exempted(t + 600s)
+    expect exempt("192.0.2.1 bo@far.test postmaster@ 600", t) == exempted(t + 600s)
     set_disk_fault(each(:error, :full))
     expect exempt("192.0.2.1 @bank.test postmaster@ 600", t) == "ERROR unsaved"
     expect since.was_logged("can't save an exemption")
@@ -945,8 +957,8 @@ test "an exemption's addresses, names, domains and networks are never written" {
 
 test "the server won't start with a key that can't find its exemptions" {
   with_server(() => {
-    t = unix_time()
-    expect exempt("* @bank.test ann@example.ch 600", t) == "EXEMPTED {t + 600}"
+    t = now()
+    expect exempt("* @bank.test ann@example.ch 600", t) == exempted(t + 600s)
     send_sigterm()
     since = checkpoint()
     expect exit_code_with(variables: "PSEUDONYM_KEY={"q".repeat(32)}") == 2
@@ -956,39 +968,39 @@ test "the server won't start with a key that can't find its exemptions" {
 
 test "mail for an exempt recipient is accepted until the end, even after a crash" {
   with_server(() => {
-    t = unix_time()
-    expect exempt("* * ann@example.ch 600", t) == "EXEMPTED {t + 600}"
+    t = now()
+    expect exempt("* * ann@example.ch 600", t) == exempted(t + 600s)
     if each(false, true) { kill() } else { power_loss() }
     start([])
-    move_clock_to(t + 599)
+    move_clock_to(t + 599s)
     expect ask(to: "<Ann+x@Example.ch>") == "ACCEPT exempt"
     expect ask(to: "urs@example.ch") == "DEFER 300"
-    move_clock_to(t + 600)
+    move_clock_to(t + 600s)
     expect ask() == "DEFER 300"
   })
 }
 
 test "an exemption lets a waiting sender in, and its proper retry still counts" {
   with_server(() => {
-    t = unix_time()
+    t = now()
     expect ask(from: "bounces+71@em.bank.test") == "DEFER 300"
-    expect exempt("192.0.2.200 @Bank.test ann@example.ch 900", t + 10) == "EXEMPTED {t + 910}"
-    move_clock_to(t + 20)
+    expect exempt("192.0.2.200 @Bank.test ann@example.ch 900", t + 10s) == exempted(t + 910s)
+    move_clock_to(t + 20s)
     expect ask(from: "bounces+71@em.bank.test") == "ACCEPT exempt"
     expect ask(from: "x@notbank.test") == "DEFER 300"
     expect ask(client: "192.0.3.1", from: "x@bank.test") == "DEFER 300"
     expect ask(from: "x@bank.test", to: "urs@example.ch") == "DEFER 300"
-    move_clock_to(t + 300)
+    move_clock_to(t + 300s)
     expect ask(from: "bounces+71@em.bank.test") == "ACCEPT retried"
   })
 }
 
 test "postmaster can be exempt at every domain, and that mail earns no trust" {
   with_server(() => {
-    t = unix_time()
-    expect exempt("* * postmaster@ 999999999", t) == "EXEMPTED {t + 2_592_000}"
+    t = now()
+    expect exempt("* * postmaster@ 999999999", t) == exempted(t + day * 30)
     for to in ["POSTMASTER@other.test", "postmaster"] { expect ask(to: to) == "ACCEPT exempt" }
-    for time in [t, t + 300] {
+    for time in [t, t + 300s] {
       move_clock_to(time)
       for i in 0..5 {
         expect ask(from: "sender{i}@far.test", to: "postmaster@example.ch") == "ACCEPT exempt"
@@ -1004,8 +1016,8 @@ test "postmaster can be exempt at every domain, and that mail earns no trust" {
 test "a known sender and a trusted network get their usual verdicts under an exemption" {
   with_server("--trust-after 1", () => {
     pass(["bo@far.test"])
-    t = unix_time()
-    expect exempt("* * * 600", t) == "EXEMPTED {t + 600}"
+    t = now()
+    expect exempt("* * * 600", t) == exempted(t + 600s)
     expect ask() == "ACCEPT known" and ask(from: "new@far.test") == "ACCEPT trusted"
     expect ask(client: "192.0.3.1") == "ACCEPT exempt"
   })
@@ -1031,15 +1043,15 @@ test "an exemption covers just the mail that matches all three of its fields" {
     ("@bank.test", false),
   ]
   with_server(() => {
-    var t = unix_time()
+    var t = now()
     for (client, has_client) in clients {
       for (sender, has_sender) in senders {
         for (recipient, has_recipient) in recipients {
-          expect exempt("{client} {sender} {recipient} 1", t) == "EXEMPTED {t + 1}"
+          expect exempt("{client} {sender} {recipient} 1", t) == exempted(t + 1s)
           reply =
             ask("203.0.113.5", "SRS0=a=b=em.bank.test=return-1@relay.test", "return-1@zürich.ch")
           expect (reply == "ACCEPT exempt") == (has_client and has_sender and has_recipient)
-          t += 1
+          t += 1s
         }
       }
     }
@@ -1048,8 +1060,8 @@ test "an exemption covers just the mail that matches all three of its fields" {
 
 test "an exemption's forms mean nothing special in a CHECK" {
   with_server(() => {
-    t = unix_time()
-    expect exempt("* bo@far.test ann@example.ch 600", t) == "EXEMPTED {t + 600}"
+    t = now()
+    expect exempt("* bo@far.test ann@example.ch 600", t) == exempted(t + 600s)
     for to in ["*", "@example.ch", "ann@"] { expect ask(to: to) == "DEFER 300" }
     for from in ["*", "@far.test"] { expect ask(from: from) == "DEFER 300" }
   })
@@ -1057,30 +1069,30 @@ test "an exemption's forms mean nothing special in a CHECK" {
 
 test "an exemption covers a CHECK that's dated before it, but a withdrawal doesn't" {
   with_server(() => {
-    t = unix_time()
-    expect send(exemption("* * ann@example.ch 1", t + 58)) == "EXEMPTED {t + 59}"
-    expect send(attempt(skew: -58s)) == "ACCEPT exempt"
-    expect send(exemption("* * ann@example.ch 0", t + 59)) == "EXEMPTED {t + 59}"
-    expect send(attempt(skew: -58s)) == "DEFER 300"
+    t = now()
+    expect send(exemption("* * ann@example.ch 1", t + 58s)) == exempted(t + 59s)
+    expect send(attempt(at: now() - 58s)) == "ACCEPT exempt"
+    expect send(exemption("* * ann@example.ch 0", t + 59s)) == exempted(t + 59s)
+    expect send(attempt(at: now() - 58s)) == "DEFER 300"
   })
 }
 
 test "an exemption that's stale or wrongly signed does nothing" {
   with_server(() => {
-    t = unix_time()
-    expect send(exemption("* * * 600", t + each(-61, 62))) == "ERROR stale"
-    expect send(sign("{t}\tEXEMPT\t*\t*\t*\t600", key: pseudonym_key)) == "no reply"
+    t = now()
+    expect send(exemption("* * * 600", t + each(-61s, 62s))) == "ERROR stale"
+    expect send(request("EXEMPT\t*\t*\t*\t600", t, key: pseudonym_key)) == "no reply"
     expect send(exemption("* * * 600", t).replace("\t600", "\t900")) == "no reply"
     expect ask() == "DEFER 300"
-    expect exempt("* * * 600", t) == "EXEMPTED {t + 600}"
+    expect exempt("* * * 600", t) == exempted(t + 600s)
     expect ask() == "ACCEPT exempt"
   })
 }
 
 test "on a full disk, a saved exemption still covers mail, and an unsaved one doesn't" {
   with_server(() => {
-    t = unix_time()
-    expect exempt("* * ann@example.ch 600", t) == "EXEMPTED {t + 600}"
+    t = now()
+    expect exempt("* * ann@example.ch 600", t) == exempted(t + 600s)
     set_disk_fault(:full)
     expect exempt("* * urs@example.ch 600", t) == "ERROR unsaved"
     expect ask() == "ACCEPT exempt"
@@ -1094,10 +1106,10 @@ test "on a full disk, a saved exemption still covers mail, and an unsaved one do
 test "whatever fails, an exemption or a withdrawal that was confirmed holds" {
   (earlier, later, verdict) = each((0, 600, "ACCEPT exempt"), (600, 0, "DEFER 300"))
   with_server(() => {
-    t = unix_time()
-    expect exempt("* * ann@example.ch {earlier}", t) == "EXEMPTED {t + earlier}"
-    reply = simulate(() => send(exemption("* * ann@example.ch {later}", t + 1), unlucky_client))
-    confirmation = "EXEMPTED {t + 1 + later}"
+    t = now()
+    expect exempt("* * ann@example.ch {earlier}", t) == exempted(t + 1s * earlier)
+    reply = simulate(() => send(exemption("* * ann@example.ch {later}", t + 1s), unlucky_client))
+    confirmation = exempted(t + 1s * (1 + later))
     expect [confirmation, "ERROR unsaved", "no reply"].has(reply)
     power_loss()
     start([])
@@ -1107,9 +1119,9 @@ test "whatever fails, an exemption or a withdrawal that was confirmed holds" {
 
 test "an erasure removes the exemptions that name an address, on either side" {
   with_server(() => {
-    t = unix_time()
+    t = now()
     for fields in ["* * ann@example.ch", "* ann@example.ch urs@example.ch", "* <> urs@example.ch"] {
-      expect exempt("{fields} 600", t) == "EXEMPTED {t + 600}"
+      expect exempt("{fields} 600", t) == exempted(t + 600s)
     }
 
     expect files_have_pseudonym("ann@example.ch")
@@ -1124,9 +1136,9 @@ test "an erasure removes the exemptions that name an address, on either side" {
 test "neither a narrow withdrawal nor an erasure makes a hole in a wide exemption" {
   wide = each("@example.ch", "ann@", "*")
   with_server(() => {
-    t = unix_time()
-    expect exempt("* * {wide} 600", t) == "EXEMPTED {t + 600}"
-    expect exempt("* * ann@example.ch 0", t) == "EXEMPTED {t}"
+    t = now()
+    expect exempt("* * {wide} 600", t) == exempted(t + 600s)
+    expect exempt("* * ann@example.ch 0", t) == exempted(t)
     expect ask() == "ACCEPT exempt"
     for address in ["*", "@example.ch", "example.ch", "ann@", "ann", "ann@example.ch"] {
       expect erase(address) == "ERASED" and ask() == "ACCEPT exempt"
@@ -1136,24 +1148,24 @@ test "neither a narrow withdrawal nor an erasure makes a hole in a wide exemptio
 
 test "an erasure finds any address's exemptions, withdrawn or not, and then a copy may be taken" {
   with_server(() => {
-    t = unix_time()
+    t = now()
     for address in erasable_addresses {
-      expect exempt("* {address} * 0", t + 1) == "EXEMPTED {t + 1}"
-      expect exempt("192.0.2.1 @far.test <{address.upper_ascii()}> 600", t) == "EXEMPTED {t + 600}"
+      expect exempt("* {address} * 0", t + 1s) == exempted(t + 1s)
+      expect exempt("192.0.2.1 @far.test <{address.upper_ascii()}> 600", t) == exempted(t + 600s)
       expect erase(address) == "ERASED" and exemption_count() == 0
     }
 
-    expect exempt("* {erasable_addresses[0]} * 600", t) == "EXEMPTED {t + 600}"
+    expect exempt("* {erasable_addresses[0]} * 600", t) == exempted(t + 600s)
   })
 }
 
 test "one erasure removes more records and exemptions than fit in a batch" {
   with_server(() => {
     for i in 0..70 {
-      t = unix_time()
+      t = now()
       expect ask(from: "sender{i}@far.test") == "DEFER 300"
-      expect exempt("* @bank{i}.test ann@example.ch 600", t) == "EXEMPTED {t + 600}"
-      expect exempt("* ann@example.ch user{i}@ 600", t) == "EXEMPTED {t + 600}"
+      expect exempt("* @bank{i}.test ann@example.ch 600", t) == exempted(t + 600s)
+      expect exempt("* ann@example.ch user{i}@ 600", t) == exempted(t + 600s)
     }
 
     expect erase("ann@example.ch") == "ERASED"
@@ -1164,26 +1176,26 @@ test "one erasure removes more records and exemptions than fit in a batch" {
 test "a late copy can't undo a withdrawal, and in a tie the shorter request decides" {
   (first, second) = each((100, 200), (200, 100))
   with_server(() => {
-    t = unix_time()
+    t = now()
     original = exemption("* * ann@example.ch 600", t)
-    expect send(original) == "EXEMPTED {t + 600}"
-    expect exempt("* * <ANN@example.ch> 0", t + 5) == "EXEMPTED {t + 5}"
+    expect send(original) == exempted(t + 600s)
+    expect exempt("* * <ANN@example.ch> 0", t + 5s) == exempted(t + 5s)
     send_sigterm()
-    move_clock_to(t + 48)
+    move_clock_to(t + 48s)
     start([])
     wait(1s)
-    move_clock_to(t + 50)
-    expect send(original) == "EXEMPTED {t + 5}"
+    move_clock_to(t + 50s)
+    expect send(original) == exempted(t + 5s)
     expect ask() == "DEFER 300"
-    expect exempt("* * ann@example.ch {first}", t + 55) == "EXEMPTED {t + 55 + first}"
-    expect exempt("* * ann@example.ch {second}", t + 55) == "EXEMPTED {t + 155}"
+    expect exempt("* * ann@example.ch {first}", t + 55s) == exempted(t + 1s * (55 + first))
+    expect exempt("* * ann@example.ch {second}", t + 55s) == exempted(t + 155s)
   })
 }
 
 test "an exemption that has ended is swept on schedule, and leaves the files within an hour" {
   with_server(() => {
-    t = unix_time()
-    expect exempt("* @bank.test ann@example.ch 600", t) == "EXEMPTED {t + 600}"
+    t = now()
+    expect exempt("* @bank.test ann@example.ch 600", t) == exempted(t + 600s)
     wait(659s)
     expect exemption_count() == 1 and files_have_pseudonym("ann@example.ch")
     wait(62s)
@@ -1196,14 +1208,14 @@ test "an exemption that has ended is swept on schedule, and leaves the files wit
 test "a shorter retention ends an exemption that's already there, and a longer one adds nothing" {
   (retention, lasts) = each((day * 7, day * 7), (day * 90, day * 30))
   with_server(() => {
-    t = unix_time()
+    t = now()
     original = exemption("* * ann@example.ch 999999999", t)
-    expect send(original) == "EXEMPTED {t + 2_592_000}"
+    expect send(original) == exempted(t + day * 30)
     send_sigterm()
     start(places + ["--retention", "{retention}"])
-    end = t + lasts.seconds()
-    expect exempt("* * ann@example.ch 0", t - 1) == "EXEMPTED {end}"
-    move_clock_to(end - 1)
+    end = t + lasts
+    expect exempt("* * ann@example.ch 0", t - 1s) == exempted(end)
+    move_clock_to(end - 1s)
     expect ask() == "ACCEPT exempt"
     move_clock_to(end)
     expect ask() == "DEFER 300"
@@ -1216,7 +1228,7 @@ test "an exemption isn't kept, and covers nothing, because the clocks were once 
   (seconds, error) = each((0, 1h), (600, 1h), (999_999_999, day * 3650))
   with_server(() => {
     move_clock(error)
-    expect exempt("* * * {seconds}", unix_time()).starts_with("EXEMPTED")
+    expect exempt("* * * {seconds}", now()).starts_with("EXEMPTED")
     move_clock(-error)
     expect ask() == "DEFER 300"
     wait(1m)
@@ -1227,7 +1239,7 @@ test "an exemption isn't kept, and covers nothing, because the clocks were once 
 test "an exemption that's dated further ahead than a lowered retention is swept" {
   with_server(() => {
     move_clock(day * 20)
-    expect exempt("* * * 999999999", unix_time()).starts_with("EXEMPTED")
+    expect exempt("* * * 999999999", now()).starts_with("EXEMPTED")
     move_clock(day * -20)
     wait(1m)
     expect exemption_count() == 1
@@ -1238,45 +1250,32 @@ test "an exemption that's dated further ahead than a lowered retention is swept"
   })
 }
 
-const one_day = 86_400
-
-// Sends mail at its own time.
-fn ask_at(
-  time: Int,
-  client: Str = "192.0.2.1",
-  from: Str = "bo@far.test",
-  to: Str = "ann@example.ch",
-) -> Text {
-  move_clock_to(time)
-  send(sign("{time}\tCHECK\t{client}\t{from}\t{to}"))
-}
-
 // Makes the usual sender known to these recipients, and returns the time of its retries.
-fn become_known(recipients: [Str] = ["ann@example.ch"]) -> Int {
-  p = unix_time() + 300
-  for to in recipients { expect ask_at(p - 300, to: to) == "DEFER 300" }
-  for to in recipients { expect ask_at(p, to: to) == "ACCEPT retried" }
+fn become_known(recipients: [Str] = ["ann@example.ch"]) -> Moment {
+  p = now() + 300s
+  for to in recipients { expect ask(to: to, at: p - 300s) == "DEFER 300" }
+  for to in recipients { expect ask(to: to, at: p) == "ACCEPT retried" }
   p
 }
 
 test "a weekly newsletter never waits again" {
   with_server(() => {
     p = become_known()
-    for days in 7..=182 by 7 { expect ask_at(p + days * one_day) == "ACCEPT known" }
+    for days in 7..=182 by 7 { expect ask(at: p + day * days) == "ACCEPT known" }
   })
 }
 
 test "a sender is known for the retention after its latest mail, even after a crash" {
   with_server(() => {
     p = become_known()
-    expect ask_at(p + 20 * one_day) == "ACCEPT known"
+    expect ask(at: p + day * 20) == "ACCEPT known"
     if each(false, true) { kill() } else { power_loss() }
     start([])
     if each(false, true) {
-      expect ask_at(p + 50 * one_day - 1) == "ACCEPT known"
+      expect ask(at: p + day * 50 - 1s) == "ACCEPT known"
     } else {
-      expect ask_at(p + 50 * one_day) == "DEFER 300"
-      expect ask_at(p + 50 * one_day + 300) == "ACCEPT retried"
+      expect ask(at: p + day * 50) == "DEFER 300"
+      expect ask(at: p + day * 50 + 300s) == "ACCEPT retried"
     }
   })
 }
@@ -1284,31 +1283,31 @@ test "a sender is known for the retention after its latest mail, even after a cr
 test "mail that was overtaken doesn't shorten a renewal" {
   with_server(() => {
     p = become_known()
-    expect ask_at(p + 20 * one_day) == "ACCEPT known"
+    expect ask(at: p + day * 20) == "ACCEPT known"
     move_clock(10s)
-    expect ask_at(p + 20 * one_day - 30) == "ACCEPT known"
-    expect ask_at(p + 50 * one_day - 1) == "ACCEPT known"
+    expect ask(at: p + day * 20 - 30s) == "ACCEPT known"
+    expect ask(at: p + day * 50 - 1s) == "ACCEPT known"
   })
 }
 
 test "mail renews its own record, under any spelling, and no other" {
   with_server(() => {
     p = become_known(["ann@example.ch", "urs@example.ch"])
-    expect ask_at(p + 20 * one_day, "192.0.2.77", "prvs=0002bbbbbb=Bo@far.test") == "ACCEPT known"
-    expect ask_at(p + 40 * one_day) == "ACCEPT known"
-    expect ask_at(p + 40 * one_day, to: "urs@example.ch") == "DEFER 300"
+    expect ask("192.0.2.77", "prvs=0002bbbbbb=Bo@far.test", at: p + day * 20) == "ACCEPT known"
+    expect ask(at: p + day * 40) == "ACCEPT known"
+    expect ask(to: "urs@example.ch", at: p + day * 40) == "DEFER 300"
   })
 }
 
 test "trusted mail makes a waiting sender known, and leaves no record of a new one" {
   with_server("--trust-after 1", () => {
-    p = unix_time() + 300
-    expect ask_at(p - 300) == "DEFER 300"
-    expect ask_at(p - 100, from: "cy@far.test") == "DEFER 300"
-    expect ask_at(p) == "ACCEPT retried"
-    for (time, reply) in [(p + 10, "ACCEPT trusted"), (p + 20, "ACCEPT known")] {
-      expect ask_at(time, from: "cy@far.test") == reply
-      expect ask_at(time, from: "di@far.test") == "ACCEPT trusted"
+    p = now() + 300s
+    expect ask(at: p - 300s) == "DEFER 300"
+    expect ask(from: "cy@far.test", at: p - 100s) == "DEFER 300"
+    expect ask(at: p) == "ACCEPT retried"
+    for (time, reply) in [(p + 10s, "ACCEPT trusted"), (p + 20s, "ACCEPT known")] {
+      expect ask(from: "cy@far.test", at: time) == reply
+      expect ask(from: "di@far.test", at: time) == "ACCEPT trusted"
     }
 
     expect files_have_pseudonym("cy@far.test") and not files_have_pseudonym("di@far.test")
@@ -1319,8 +1318,8 @@ test "trusted mail makes a waiting sender known, and leaves no record of a new o
 test "a renewed record is swept once it has expired" {
   with_server(() => {
     p = become_known()
-    expect ask_at(p + 20 * one_day) == "ACCEPT known"
-    move_clock_to(p + 50 * one_day - 120)
+    expect ask(at: p + day * 20) == "ACCEPT known"
+    move_clock_to(p + day * 50 - 120s)
     wait(2m)
     expect record_count() == 1 and files_have_pseudonym("ann@example.ch")
     wait(2m)
@@ -1334,8 +1333,8 @@ test "an erasure removes a renewed record" {
   address = each("ann@example.ch", "bo@far.test")
   with_server(() => {
     p = become_known()
-    expect ask_at(p + 20 * one_day) == "ACCEPT known"
-    move_clock_to(p + 40 * one_day)
+    expect ask(at: p + day * 20) == "ACCEPT known"
+    move_clock_to(p + day * 40)
     expect files_have_pseudonym(address)
     expect erase(address) == "ERASED"
     expect not files_have_pseudonym(address)
@@ -1346,10 +1345,10 @@ test "an erasure removes a renewed record" {
 test "a renewal neither ends a network's trust nor lengthens it" {
   with_server("--trust-after 1", () => {
     p = become_known()
-    for days in [10, 20] { expect ask_at(p + days * one_day) == "ACCEPT known" }
-    expect ask_at(p + 30 * one_day - 1, from: "new@far.test") == "ACCEPT trusted"
-    expect ask_at(p + 30 * one_day, from: "new@far.test") == "DEFER 300"
-    expect ask_at(p + 30 * one_day) == "ACCEPT known"
+    for days in [10, 20] { expect ask(at: p + day * days) == "ACCEPT known" }
+    expect ask(from: "new@far.test", at: p + day * 30 - 1s) == "ACCEPT trusted"
+    expect ask(from: "new@far.test", at: p + day * 30) == "DEFER 300"
+    expect ask(at: p + day * 30) == "ACCEPT known"
   })
 }
 
@@ -1371,22 +1370,22 @@ test "a copy of a first attempt earns no trust, though it's accepted as trusted"
 test "exempt mail doesn't make a waiting sender known, but a known sender's mail still renews" {
   with_server(() => {
     p = become_known()
-    expect ask_at(p, from: "cy@far.test") == "DEFER 300"
-    expect exempt("* * * 100", p) == "EXEMPTED {p + 100}"
-    for time in [p + 10, p + 20] { expect ask_at(time, from: "cy@far.test") == "ACCEPT exempt" }
-    expect ask_at(p + 20) == "ACCEPT known"
-    expect ask_at(p + 100, from: "cy@far.test") == "DEFER 200"
-    expect ask_at(p + 30 * one_day + 19) == "ACCEPT known"
+    expect ask(from: "cy@far.test", at: p) == "DEFER 300"
+    expect exempt("* * * 100", p) == exempted(p + 100s)
+    for time in [p + 10s, p + 20s] { expect ask(from: "cy@far.test", at: time) == "ACCEPT exempt" }
+    expect ask(at: p + 20s) == "ACCEPT known"
+    expect ask(from: "cy@far.test", at: p + 100s) == "DEFER 200"
+    expect ask(at: p + day * 30 + 19s) == "ACCEPT known"
   })
 }
 
 test "a renewed record's retry is swept, so a longer retention can't bring its trust back" {
-  (swept_after, reply) = each((0, "ACCEPT trusted"), (60, "DEFER 300"))
+  (swept_after, reply) = each((0s, "ACCEPT trusted"), (60s, "DEFER 300"))
   with_server("--trust-after 1", () => {
     p = become_known()
-    expect ask_at(p + 20 * one_day) == "ACCEPT known"
+    expect ask(at: p + day * 20) == "ACCEPT known"
     send_sigterm()
-    move_clock_to(p + 30 * one_day + swept_after)
+    move_clock_to(p + day * 30 + swept_after)
     for retention in ["30d", "90d"] {
       start(places + ["--trust-after", "1", "--retention", retention])
       wait(1s)
@@ -1398,23 +1397,22 @@ test "a renewed record's retry is swept, so a longer retention can't bring its t
 }
 
 test "of the mail that arrives together, the latest renews the record" {
-  (quiet_for, reply) = each((30 * one_day - 1, "ACCEPT known"), (30 * one_day, "DEFER 300"))
+  (quiet_for, reply) = each((day * 30 - 1s, "ACCEPT known"), (day * 30, "DEFER 300"))
   with_server(() => {
-    t = become_known() + 20 * one_day
+    t = become_known() + day * 20
     move_clock_to(t)
-    times = [t - 30, t + 30, t, t + 30]
-    replies = simulate(only: [], () => tasks.map_index(4, i => {
-      send(sign("{times[i]}\tCHECK\t192.0.2.1\tbo@far.test\tann@example.ch"), "mx-{i}")
-    }))
+    times = [t - 30s, t + 30s, t, t + 30s]
+    replies =
+      simulate(only: [], () => tasks.map_index(4, i => send(attempt(at: times[i]), "mx-{i}")))
 
     expect replies.all(it => it == "ACCEPT known")
-    expect ask_at(t + 30 + quiet_for) == reply
+    expect ask(at: t + 30s + quiet_for) == reply
   })
 }
 
 test "a renewal that overlaps an erasure doesn't bring the record back" {
   with_server(() => {
-    move_clock_to(become_known() + one_day)
+    move_clock_to(become_known() + day)
     (reply, erased) = simulate(only: [], () => tasks.all(() => ask(), () => erase("bo@far.test")))
     expect ["ACCEPT known", "DEFER 300"].has(reply) and erased == "ERASED"
     expect record_count() == if reply == "DEFER 300" { 1 } else { 0 }
@@ -1424,7 +1422,7 @@ test "a renewal that overlaps an erasure doesn't bring the record back" {
 
 test "neither a renewal nor its copy is answered until it's on the disk" {
   with_server(() => {
-    move_clock_to(become_known() + one_day)
+    move_clock_to(become_known() + day)
     mail = attempt()
     set_disk_fault(:slow(20s))
     for sender in ["first", "second"] { expect send(mail, sender) == "no reply" }
@@ -1437,50 +1435,50 @@ test "neither a renewal nor its copy is answered until it's on the disk" {
 test "a renewal that can't be saved leaves the record as it was" {
   (days, reply) = each((29, "ACCEPT known"), (30, "DEFER 300"))
   with_server("--trust-after 1", () => {
-    p = unix_time() + 300
-    expect ask_at(p - 300, from: "cy@far.test") == "DEFER 300"
+    p = now() + 300s
+    expect ask(from: "cy@far.test", at: p - 300s) == "DEFER 300"
     expect become_known() == p
     set_disk_fault(:full)
-    expect ask_at(p - 10, from: "cy@far.test") == "ACCEPT unsaved"
-    expect ask_at(p + 10) == "ACCEPT unsaved"
+    expect ask(from: "cy@far.test", at: p - 10s) == "ACCEPT unsaved"
+    expect ask(at: p + 10s) == "ACCEPT unsaved"
 
     set_disk_fault(:ok)
     wait(10s)
-    expect ask_at(p - 10, from: "cy@far.test") == "ACCEPT trusted"
-    expect ask_at(p + days * one_day) == reply
+    expect ask(from: "cy@far.test", at: p - 10s) == "ACCEPT trusted"
+    expect ask(at: p + day * days) == reply
   })
 }
 
 test "whatever fails, a sender who was accepted as known has been renewed" {
   with_server(() => {
     p = become_known()
-    move_clock_to(p + 20 * one_day)
+    move_clock_to(p + day * 20)
     reply = simulate(() => send(attempt(), unlucky_client))
     expect ["ACCEPT known", "ACCEPT unsaved", "no reply"].has(reply)
     power_loss()
     start([])
     days = if reply == "ACCEPT known" { 49 } else { 29 }
-    expect ask_at(p + days * one_day) == "ACCEPT known"
+    expect ask(at: p + day * days) == "ACCEPT known"
   })
 }
 
 // The last version without renewals saved these files, for the usual mail and its retry at this
 // time. Most of the log's padding is left out.
 const files_before_renewals = embed "../test/before_renewals/"
-const retried_before_renewals = 1_799_353_423
+const retried_before_renewals = Moment.from_seconds(1_799_353_423)
 
 test "a sender who was known before there were renewals can be renewed" {
   p = retried_before_renewals
   with_no_server(() => {
-    move_clock(Duration.from_seconds(p - unix_time()))
+    move_clock(p - now())
     for (name, contents) in files_before_renewals { write_file("data/{name}", contents) }
     start(places + ["--trust-after", "1"])
-    expect ask_at(p + 20 * one_day) == "ACCEPT known"
-    expect ask_at(p + 20 * one_day, from: "new@far.test") == "ACCEPT trusted"
+    expect ask(at: p + day * 20) == "ACCEPT known"
+    expect ask(from: "new@far.test", at: p + day * 20) == "ACCEPT trusted"
     send_sigterm()
     start([])
-    expect ask_at(p + 40 * one_day) == "ACCEPT known"
-    expect ask_at(p + 40 * one_day, from: "new@far.test") == "DEFER 300"
+    expect ask(at: p + day * 40) == "ACCEPT known"
+    expect ask(from: "new@far.test", at: p + day * 40) == "DEFER 300"
   })
 }
 
@@ -1488,18 +1486,18 @@ test "a source route or a byte order mark doesn't hide an address from a retry o
   routed = "<@a.test,@b.test:eva@example.ch>"
   erased = each("eva@example.ch", "\u{feff}eva@example.ch", "<@relay.test:eva@example.ch>")
   with_server(() => {
-    t = unix_time()
-    expect ask_at(t, to: routed) == "DEFER 300"
-    expect ask_at(t + 10, from: "@relay.test:bo@far.test", to: "eva@example.ch") == "DEFER 290"
+    t = now()
+    expect ask(to: routed, at: t) == "DEFER 300"
+    expect ask(from: "@relay.test:bo@far.test", to: "eva@example.ch", at: t + 10s) == "DEFER 290"
     expect erase(erased) == "ERASED"
-    expect ask_at(t + 20, to: routed) == "DEFER 300"
+    expect ask(to: routed, at: t + 20s) == "DEFER 300"
   })
 }
 
 test "an exemption with a source route is for the address, and not the relay" {
   with_server(() => {
-    t = unix_time()
-    expect exempt("* * @relay.test:eva@example.ch 900", t) == "EXEMPTED {t + 900}"
+    t = now()
+    expect exempt("* * @relay.test:eva@example.ch 900", t) == exempted(t + 900s)
     expect ask(to: "eva@example.ch") == "ACCEPT exempt"
     expect ask(to: "urs@relay.test") == "DEFER 300"
   })
@@ -1516,11 +1514,11 @@ test "no source route changes a verdict, what an exemption covers, or what an er
   (bo, ann) = ("bo@far.test", "ann@example.ch")
   with_server(() => {
     for erased in [bo, ann] {
-      t = unix_time()
-      expect ask_at(t, from: via(in_mail, bo), to: via(in_mail, ann)) == "DEFER 300"
-      expect ask_at(t + 10) == "DEFER 290"
-      expect send(sign("{t}\tEXEMPT\t*\t{via(in_exemption, bo)}\t{via(in_exemption, ann)}\t900"))
-        == "EXEMPTED {t + 900}"
+      t = now()
+      expect ask(from: via(in_mail, bo), to: via(in_mail, ann), at: t) == "DEFER 300"
+      expect ask(at: t + 10s) == "DEFER 290"
+      expect send(request("EXEMPT\t*\t{via(in_exemption, bo)}\t{via(in_exemption, ann)}\t900", t))
+        == exempted(t + 900s)
       expect ask() == "ACCEPT exempt"
       expect erase(via(in_erasure, erased)) == "ERASED"
       expect record_count() == 0 and exemption_count() == 0
@@ -1532,21 +1530,21 @@ fn via(route: Route, address: Str) -> Text { routed(address, [route]).replace("\
 
 test "the empty sender can't be erased under another spelling" {
   with_server(() => {
-    t = unix_time()
-    expect ask_at(t, from: "", to: "eva@example.ch") == "DEFER 300"
-    expect exempt("* <> urs@example.ch 900", t) == "EXEMPTED {t + 900}"
+    t = now()
+    expect ask(from: "", to: "eva@example.ch", at: t) == "DEFER 300"
+    expect exempt("* <> urs@example.ch 900", t) == exempted(t + 900s)
     for address in ["@", "<@>", `""`, "@.", "prvs=0001aaaaaa=@"] {
       expect erase(address) == "ERROR malformed"
     }
 
-    expect ask_at(t + 10, from: "", to: "eva@example.ch") == "DEFER 290"
-    expect ask_at(t + 10, from: "", to: "urs@example.ch") == "ACCEPT exempt"
+    expect ask(from: "", to: "eva@example.ch", at: t + 10s) == "DEFER 290"
+    expect ask(from: "", to: "urs@example.ch", at: t + 10s) == "ACCEPT exempt"
   })
 }
 
 // Like `send(request(command))`, but with one byte for each character.
 fn send_in_latin_1(command: Str) -> Text {
-  body = "{unix_time()}\t{command}".char_list().map(char => u8(Int(char)))
+  body = "{now().seconds()}\t{command}".char_list().map(char => u8(Int(char)))
   signature = codec.hex(sha256.hmac(request_key, body).to_send())
   udp_connect_to("mx", 8090)
   reply = write_bytes("mx", concat([signature, "\t", body]), 5s).bytes().utf8_lossy()
@@ -1555,14 +1553,14 @@ fn send_in_latin_1(command: Str) -> Text {
 
 test "an erasure in Latin-1, or of two addresses, is refused" {
   with_server(() => {
-    t = unix_time()
-    expect ask_at(t, to: "eva@zürich.ch") == "DEFER 300"
+    t = now()
+    expect ask(to: "eva@zürich.ch", at: t) == "DEFER 300"
     expect send_in_latin_1("ERASE\teva@zürich.ch") == "ERROR malformed"
     for separator in [",", "\n", " "] {
       expect erase("eva@zürich.ch{separator}urs@example.ch") == "ERROR malformed"
     }
 
-    expect ask_at(t + 10, to: "eva@zürich.ch") == "DEFER 290"
+    expect ask(to: "eva@zürich.ch", at: t + 10s) == "DEFER 290"
   })
 }
 
@@ -1570,9 +1568,9 @@ test "an address that can't be erased still gets a verdict, and can be exempt" {
   address = each("eva@zürich.ch", "eva@example.ch,urs@example.ch")
   mail = "CHECK\t192.0.2.1\tbo@far.test\t{address}"
   with_server(() => {
-    t = unix_time()
+    t = now()
     expect send_in_latin_1(mail) == "DEFER 300"
-    expect send_in_latin_1("EXEMPT\t*\t*\t{address}\t900") == "EXEMPTED {t + 900}"
+    expect send_in_latin_1("EXEMPT\t*\t*\t{address}\t900") == exempted(t + 900s)
     expect send_in_latin_1(mail) == "ACCEPT exempt"
   })
 }
@@ -1580,25 +1578,25 @@ test "an address that can't be erased still gets a verdict, and can be exempt" {
 test "an address can be erased if its other @ is in quotes, or it has none" {
   address = each(`"a@b"@example.ch`, "postmaster")
   with_server(() => {
-    t = unix_time()
-    expect ask_at(t, to: address) == "DEFER 300"
+    t = now()
+    expect ask(to: address, at: t) == "DEFER 300"
     expect erase(address) == "ERASED"
-    expect ask_at(t + 10, to: address) == "DEFER 300"
+    expect ask(to: address, at: t + 10s) == "DEFER 300"
   })
 }
 
 test "behind a translator, trust and exemptions are for the client's own IPv4 network" {
   with_server(() => {
-    t = unix_time()
-    for (time, reply) in [(t, "DEFER 300"), (t + 300, "ACCEPT retried")] {
+    t = now()
+    for (time, reply) in [(t, "DEFER 300"), (t + 300s, "ACCEPT retried")] {
       for i in 0..5 {
-        expect ask_at(time, "64:ff9b::192.0.2.1", to: "u{i}@example.ch") == reply
+        expect ask("64:ff9b::192.0.2.1", to: "u{i}@example.ch", at: time) == reply
       }
     }
 
     expect ask("64:ff9b::203.0.113.9", "cy@far.test") == "DEFER 300"
     expect ask("192.0.2.77", "cy@far.test") == "ACCEPT trusted"
-    expect exempt("64:ff9b::198.51.100.1 * * 900", t + 300) == "EXEMPTED {t + 1_200}"
+    expect exempt("64:ff9b::198.51.100.1 * * 900", t + 300s) == exempted(t + 1_200s)
     expect ask("198.51.100.2", "cy@far.test") == "ACCEPT exempt"
     expect ask("64:ff9b::10.0.0.1", "cy@far.test") == "DEFER 300"
   })
@@ -1607,8 +1605,8 @@ test "behind a translator, trust and exemptions are for the client's own IPv4 ne
 test "a pool's ranges and its clients may each be in their translated form" {
   with_no_server(`{"a": ["64:ff9b::203.0.113.0/120", "198.51.100.0/24"]}`, () => {
     start(places)
-    t = unix_time()
-    expect ask_at(t, "203.0.113.5") == "DEFER 300"
-    expect ask_at(t + 300, "64:ff9b::198.51.100.7") == "ACCEPT retried"
+    t = now()
+    expect ask("203.0.113.5", at: t) == "DEFER 300"
+    expect ask("64:ff9b::198.51.100.7", at: t + 300s) == "ACCEPT retried"
   })
 }
