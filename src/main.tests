@@ -5,9 +5,8 @@ import io
 import sha256
 import tasks
 import server/scenarios {
-  checkpoint, count_files_containing, count_writes_containing, day, kill, main_host, move_clock,
-  power_loss, read_file_bytes, run_command, send_sigterm, set_disk_fault, start, stored_rows,
-  udp_connect_to, wait, write_bytes, write_file,
+  checkpoint, count_writes_containing, day, kill, main_host, move_clock, power_loss, run_command,
+  send_sigterm, set_disk_fault, start, stored_rows, udp_connect_to, wait, write_bytes, write_file,
 }
 import ./surroundings { Route, Surrounding, routed, surrounded }
 
@@ -316,16 +315,11 @@ test "records expire on schedule, though no request comes" {
   })
 }
 
-// This address was chosen because the first seven bytes of its pseudonym, which the store keeps
-// together, are text that a test can look for.
-const traceable_address = "ann167978@example.ch"
-const traceable_pseudonym = "e4dgc3X"
-
 test "an expired record is gone from the files within an hour" {
   with_server(() => {
-    expect ask(to: traceable_address) == "DEFER 300"
+    expect ask(to: "eva@example.ch") == "DEFER 300"
     move_clock(day * 2)
-    expect count_files_containing(traceable_pseudonym) > 0
+    expect files_have_pseudonym("eva@example.ch")
     if each(false, true) {
       wait(3m)
       kill()
@@ -333,7 +327,7 @@ test "an expired record is gone from the files within an hour" {
     }
 
     wait(1h)
-    expect count_files_containing(traceable_pseudonym) == 0
+    expect not files_have_pseudonym("eva@example.ch")
   })
 }
 
@@ -360,20 +354,20 @@ test "records aren't kept for years because the clocks were once wrong" {
 
 test "an erasure removes all of a person's records, under any spelling, and nobody else's" {
   with_server(() => {
-    pass(["a@far.test"], to: traceable_address)
+    pass(["a@far.test"], to: "eva@example.ch")
     pass(["a@far.test"], to: "urs@example.ch")
-    expect ask(client: "203.0.113.5", to: traceable_address.replace("@", "+shop@")) == "DEFER 300"
-    expect ask(from: "", to: "prvs=0001aaaaaa={traceable_address}") == "DEFER 300"
-    expect ask(from: traceable_address, to: "urs@example.ch") == "DEFER 300"
-    expect ask(from: traceable_address, to: traceable_address) == "DEFER 300"
-    expect count_files_containing(traceable_pseudonym) > 0
+    expect ask(client: "203.0.113.5", to: "eva+shop@example.ch") == "DEFER 300"
+    expect ask(from: "", to: "prvs=0001aaaaaa=eva@example.ch") == "DEFER 300"
+    expect ask(from: "eva@example.ch", to: "urs@example.ch") == "DEFER 300"
+    expect ask(from: "eva@example.ch", to: "eva@example.ch") == "DEFER 300"
+    expect files_have_pseudonym("eva@example.ch")
 
-    expect erase(traceable_address.upper_ascii()) == "ERASED"
-    expect count_files_containing(traceable_pseudonym) == 0
+    expect erase("EVA@EXAMPLE.CH") == "ERASED"
+    expect not files_have_pseudonym("eva@example.ch")
     expect count_writes_containing("example.ch") == 0
     expect record_count() == 1
     expect ask(from: "a@far.test", to: "urs@example.ch") == "ACCEPT known"
-    expect ask(from: "a@far.test", to: traceable_address) == "DEFER 300"
+    expect ask(from: "a@far.test", to: "eva@example.ch") == "DEFER 300"
   })
 }
 
@@ -412,13 +406,17 @@ test "an erasure finds a recipient's records, however the mail spelled the addre
   })
 }
 
-// Looks for the second seven bytes of an address's pseudonym. The store escapes some bytes, so
-// expect to find them before you expect them to be gone.
+// Whether any file has an address's pseudonym, or would after a power failure. The store keeps its
+// bytes together in sevens, and escapes some, so expect to find it before you expect it to be gone.
 fn files_have_pseudonym(address: Str) -> Bool {
   pseudonym = sha256.hmac(pseudonym_key, "address \{{address.size}:{address}}").to_send()
-  piece = pseudonym[7..14]
-  names = main_host().run_function(() => io.list_names("data"))
-  names.any(name => read_file_bytes("data/{name}") is some(file) and file.contains(piece))
+  files = main_host().edit_disk(disk => {
+    var after_power_loss = disk.at_snapshot()
+    after_power_loss.restart(0)  // With this seed, all that wasn't synced is lost.
+    disk.files.values() + after_power_loss.files.values()
+  })
+
+  files.any(file => file.contains(pseudonym[..7]) or file.contains(pseudonym[7..14]))
 }
 
 test "the server's first erasure rewrites the files" {
@@ -528,12 +526,12 @@ test "an erasure spares a recipient whose address would be the same sender" {
 
 test "an erasure also clears the files of records that had expired" {
   with_server(() => {
-    expect ask(to: traceable_address) == "DEFER 300"
+    expect ask(to: "eva@example.ch") == "DEFER 300"
     move_clock(day * 3)
     wait(1m)
-    expect record_count() == 0 and count_files_containing(traceable_pseudonym) > 0
-    expect erase(traceable_address) == "ERASED"
-    expect count_files_containing(traceable_pseudonym) == 0
+    expect record_count() == 0 and files_have_pseudonym("eva@example.ch")
+    expect erase("eva@example.ch") == "ERASED"
+    expect not files_have_pseudonym("eva@example.ch")
   })
 }
 
@@ -570,17 +568,17 @@ test "an old request can't erase newer records" {
 
 test "an erasure is complete when it's confirmed, though other requests overlap it" {
   with_server(() => {
-    expect ask(to: traceable_address) == "DEFER 300"
+    expect ask(to: "eva@example.ch") == "DEFER 300"
     expect ask() == "DEFER 300"
     replies = simulate(
       only: [],
       () => tasks.all(
         () => send(request("ERASE\tann@example.ch"), "other-operator"),
-        () => (erase(traceable_address), count_files_containing(traceable_pseudonym)),
+        () => (erase("eva@example.ch"), files_have_pseudonym("eva@example.ch")),
         () => ask(to: "urs@example.ch"),
       ),
     )
-    expect replies == ("ERASED", ("ERASED", 0), "DEFER 300")
+    expect replies == ("ERASED", ("ERASED", false), "DEFER 300")
     expect record_count() == 1
   })
 }
@@ -588,7 +586,7 @@ test "an erasure is complete when it's confirmed, though other requests overlap 
 test "an erasure that arrives during a rewrite of the files waits for another" {
   pause = each(0..12) * 100ms
   with_server(() => {
-    for to in [traceable_address, "ann@example.ch", "urs@example.ch"] {
+    for to in ["eva@example.ch", "ann@example.ch", "urs@example.ch"] {
       expect ask(to: to) == "DEFER 300"
     }
 
@@ -598,33 +596,33 @@ test "an erasure that arrives during a rewrite of the files waits for another" {
       () => send(request("ERASE\turs@example.ch"), "second-operator"),
       () => {
         wait(pause)
-        (erase(traceable_address), count_files_containing(traceable_pseudonym))
+        (erase("eva@example.ch"), files_have_pseudonym("eva@example.ch"))
       },
     )
-    expect replies == ("ERASED", "ERASED", ("ERASED", 0))
+    expect replies == ("ERASED", "ERASED", ("ERASED", false))
   })
 }
 
 test "whatever fails, erasures that share a rewrite are complete when they're confirmed" {
   with_server(() => {
-    expect ask(to: traceable_address) == "DEFER 300"
+    expect ask(to: "eva@example.ch") == "DEFER 300"
     _ = simulate(() => tasks.map_index(3, i => {
-      reply = send(request("ERASE\t{traceable_address}"), "operator-{i}")
-      if reply == "ERASED" { expect count_files_containing(traceable_pseudonym) == 0 }
+      reply = send(request("ERASE\teva@example.ch"), "operator-{i}")
+      if reply == "ERASED" { expect not files_have_pseudonym("eva@example.ch") }
     }))
 
-    expect erase(traceable_address) == "ERASED"
-    expect count_files_containing(traceable_pseudonym) == 0
+    expect erase("eva@example.ch") == "ERASED"
+    expect not files_have_pseudonym("eva@example.ch")
   })
 }
 
 test "whatever fails, a confirmed erasure is complete, and another can be repeated" {
   with_server(() => {
-    expect ask(to: traceable_address) == "DEFER 300"
+    expect ask(to: "eva@example.ch") == "DEFER 300"
     expect ask() == "DEFER 300"
-    reply = simulate(() => send(request("ERASE\t{traceable_address}"), unlucky_client))
-    if reply != "ERASED" { expect erase(traceable_address) == "ERASED" }
-    expect count_files_containing(traceable_pseudonym) == 0
+    reply = simulate(() => send(request("ERASE\teva@example.ch"), unlucky_client))
+    if reply != "ERASED" { expect erase("eva@example.ch") == "ERASED" }
+    expect not files_have_pseudonym("eva@example.ch")
     expect record_count() == 1
   })
 }
