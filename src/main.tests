@@ -45,8 +45,8 @@ fn with_no_server(pools_json: Str = pools, scenario: fn()) {
   )
 }
 
-fn sign(body: Str, key: Str = request_key) -> Text {
-  "{codec.hex(sha256.hmac(key, body).to_send())}\t{body}\n"
+fn sign(body: [u8], key: Str = request_key) -> List<u8> {
+  concat([codec.hex(sha256.hmac(key, body).to_send()), "\t", body, "\n"])
 }
 
 // The server's date, in whole seconds as a request has it.
@@ -58,8 +58,8 @@ fn move_clock_to(time: Moment) {
 }
 
 // Makes a datagram that's dated `at`, or else now.
-fn request(command: Str, at: Moment? = none, key: Str = request_key) -> Text {
-  sign("{(at else now()).seconds()}\t{command}", key)
+fn request(command: [u8], at: Moment? = none, key: Str = request_key) -> List<u8> {
+  sign(concat(["{(at else now()).seconds()}\t", command]), key)
 }
 
 fn attempt(
@@ -67,16 +67,17 @@ fn attempt(
   from: Str = "bo@far.test",
   to: Str = "ann@example.ch",
   at: Moment? = none,
-) -> Text {
+) -> List<u8> {
   request("CHECK\t{client}\t{from}\t{to}", at)
 }
 
 // Returns the fields of the reply after its signature, with spaces between them.
-fn send(datagram: Str, mail_server: Str = "mx") -> Text {
+fn send(datagram: [u8], mail_server: Str = "mx") -> Text {
   udp_connect_to(mail_server, 8090)
   reply = write_bytes(mail_server, datagram, 5s).bytes().utf8_lossy()
   if reply.is_empty() { return "no reply" }
-  fields = reply.strip_prefix("{datagram.cut('\t').0}\t") else panic("a reply to another request")
+  signature = datagram.cut('\t').0.utf8_lossy()
+  fields = reply.strip_prefix("{signature}\t") else panic("a reply to another request")
   fields.trim_end().replace("\t", " ")
 }
 
@@ -155,31 +156,40 @@ test "mail for another recipient isn't a retry, though both look like bounce add
   })
 }
 
-// Takes these senders, on the usual network, through a first attempt and a proper retry.
-fn pass(senders: [Str], to: Str = "ann@example.ch") {
-  for from in senders { expect ask(from: from, to: to) == "DEFER 300" }
-  move_clock(5m)
-  for from in senders { expect ask(from: from, to: to) == "ACCEPT retried" }
+// Takes each sender's mail to each recipient, on the usual network, through a first attempt and a
+// proper retry. Returns the time of the retries.
+fn become_known(
+  senders: [Str] = ["bo@far.test"],
+  recipients: [Str] = ["ann@example.ch"],
+) -> Moment {
+  retried_at = now() + 5m
+  for (at, reply) in [(retried_at - 5m, "DEFER 300"), (retried_at, "ACCEPT retried")] {
+    for from in senders {
+      for to in recipients { expect ask(from: from, to: to, at: at) == reply }
+    }
+  }
+
+  retried_at
 }
 
 test "five successful retries make a network trusted, until the first of them expires" {
   with_server(() => {
-    pass(["a@far.test"])
+    _ = become_known(["a@far.test"])
     move_clock(day)
-    pass(["b@far.test", "c@far.test", "d@far.test", "e@far.test"])
+    _ = become_known(["b@far.test", "c@far.test", "d@far.test", "e@far.test"])
     expect ask(client: "192.0.2.200", from: "new@far.test") == "ACCEPT trusted"
     expect ask(client: "192.0.3.1", from: "new@far.test") == "DEFER 300"
     move_clock(day * 29 - 10m)
     expect ask(from: "new@far.test") == "ACCEPT trusted"
     move_clock(10m)
-    pass(["new@far.test"])
+    _ = become_known(["new@far.test"])
     expect ask(from: "newer@far.test") == "ACCEPT trusted"
   })
 }
 
 test "duplicates and further mail don't add to a network's trust" {
   with_server(() => {
-    pass(["a@far.test", "b@far.test", "c@far.test"])
+    _ = become_known(["a@far.test", "b@far.test", "c@far.test"])
     expect ask() == "DEFER 300"
     move_clock(5m)
     retry = attempt()
@@ -258,22 +268,23 @@ test "a request that can't be read gets an error" {
 
 test "a datagram that isn't properly signed gets no reply, and leaves no record" {
   with_server(() => {
-    body = attempt().trim_end().cut('\t').1 else panic("a request has a body")
-    forgeries: List<Text> = [
-      body,
-      "\t{body}",
+    t = now().seconds()
+    body = "{t}\tCHECK\t192.0.2.1\tbo@far.test\tann@example.ch"
+    forgeries: List<List<u8>> = [
+      body.bytes,
+      concat(["\t", body]),
       sign(body, key: "another key, which is long enough"),
       sign(body, key: pseudonym_key),
       sign(body)[2..],
-      "{sign(body)[..32]}\t{body}",
-      "{sign(body).trim_end()}.evil.test",
-      sign(body).replace(body.cut('\t').0, "{(now() + 1s).seconds()}"),
+      concat([sign(body)[..32], "\t", body]),
+      concat([sign(body).trim_end(), ".evil.test"]),
+      sign(body).replace("{t}", "{t + 1}"),
       sign(body).replace("192.0.2.1", "192.0.2.2"),
     ]
     for forgery in forgeries { expect send(forgery) == "no reply" }
-    expect stored_rows("records").is_empty()
+    expect record_count() == 0
     expect send(sign(body)) == "DEFER 300"
-    expect stored_rows("records").size == 1
+    expect record_count() == 1
   })
 }
 
@@ -289,18 +300,20 @@ test "an erasure that isn't properly signed gets no reply, and removes nothing" 
   })
 }
 
-fn attempt_of_size(size: Int) -> Text { attempt(from: "x".repeat(size - attempt(from: "").size)) }
+fn attempt_of_size(size: Int) -> List<u8> {
+  attempt(from: "x".repeat(size - attempt(from: "").size))
+}
 
 test "a datagram of over 8,192 bytes gets no reply, even if it begins with a request" {
   with_server(() => {
-    expect send(each(attempt_of_size(8_193), attempt_of_size(8_192) + "x")) == "no reply"
+    expect send(each(attempt_of_size(8_193), concat([attempt_of_size(8_192), "x"]))) == "no reply"
     expect send(attempt_of_size(8_192)) == "DEFER 300"
   })
 }
 
 test "records expire on schedule, though no request comes" {
   with_server(() => {
-    pass(["a@far.test"])
+    _ = become_known(["a@far.test"])
     expect ask() == "DEFER 300"
     move_clock(day * 2 - 2m)
     wait(2m)
@@ -333,7 +346,7 @@ test "an expired record is gone from the files within an hour" {
 
 test "a shorter retention applies to the records that are already there" {
   with_server(() => {
-    pass(["a@far.test"])
+    _ = become_known(["a@far.test"])
     send_sigterm()
     move_clock(day * 8)
     start(places + ["--retention", "7d"])
@@ -345,7 +358,7 @@ test "a shorter retention applies to the records that are already there" {
 test "records aren't kept for years because the clocks were once wrong" {
   with_server(() => {
     move_clock(day * 3650)
-    pass(["a@far.test"])
+    _ = become_known(["a@far.test"])
     move_clock(day * -3650)
     wait(1m)
     expect record_count() == 0
@@ -354,8 +367,8 @@ test "records aren't kept for years because the clocks were once wrong" {
 
 test "an erasure removes all of a person's records, under any spelling, and nobody else's" {
   with_server(() => {
-    pass(["a@far.test"], to: "eva@example.ch")
-    pass(["a@far.test"], to: "urs@example.ch")
+    _ = become_known(["a@far.test"], ["eva@example.ch"])
+    _ = become_known(["a@far.test"], ["urs@example.ch"])
     expect ask(client: "203.0.113.5", to: "eva+shop@example.ch") == "DEFER 300"
     expect ask(from: "", to: "prvs=0001aaaaaa=eva@example.ch") == "DEFER 300"
     expect ask(from: "eva@example.ch", to: "urs@example.ch") == "DEFER 300"
@@ -482,9 +495,10 @@ test "a lone bracket, or a space within an address, makes it another address" {
   })
 }
 
-// A mail server has to replace each tab, since those separate the fields.
-fn as_field(address: Str, surroundings: [Surrounding]) -> Text {
-  surrounded(address, surroundings).replace("\t", " ")
+// Puts these around an address. A mail server has to replace each tab, since those separate the
+// fields.
+fn as_field(address: Str, surroundings: [Surrounding] = [], routes: [Route] = []) -> Text {
+  routed(surrounded(address, surroundings), routes).replace("\t", " ")
 }
 
 test "nothing around an address changes a verdict, or what an erasure removes" (
@@ -783,7 +797,7 @@ test "one secret is refused however each key is written" {
 test "a network is trusted after just as many retries as --trust-after says" {
   needed = each(1, 2, 4, 7)
   with_server("--trust-after {needed}", () => {
-    for i in 0..needed { pass(["sender{i}@far.test"]) }
+    for i in 0..needed { _ = become_known(["sender{i}@far.test"]) }
     expect ask(from: "new@far.test") == "ACCEPT trusted"
   })
 }
@@ -808,7 +822,7 @@ test "a sender is known, and its network trusted, for as long as --retention say
   retention = each(day * 3, day * 90)
   with_server("--retention {retention} --trust-after 1", () => {
     expect ask(from: "quiet@far.test") == "DEFER 300"
-    pass(["bo@far.test"])
+    _ = become_known()
     expect ask(from: "quiet@far.test") == "ACCEPT retried"
     move_clock(retention - 2s)
     expect ask() == "ACCEPT known" and ask(from: "new@far.test") == "ACCEPT trusted"
@@ -852,7 +866,9 @@ test "a mistake in the pools is refused" {
 }
 
 // Spaces in `fields` stand for tabs.
-fn exemption(fields: Str, at: Moment) -> Text { request("EXEMPT\t{fields.replace(" ", "\t")}", at) }
+fn exemption(fields: Str, at: Moment) -> List<u8> {
+  request("EXEMPT\t{fields.replace(" ", "\t")}", at)
+}
 
 fn exempt(fields: Str, at: Moment) -> Text {
   move_clock_to(at)
@@ -1013,7 +1029,7 @@ test "postmaster can be exempt at every domain, and that mail earns no trust" {
 
 test "a known sender and a trusted network get their usual verdicts under an exemption" {
   with_server("--trust-after 1", () => {
-    pass(["bo@far.test"])
+    _ = become_known()
     t = now()
     expect exempt("* * * 600", t) == exempted(t + 600s)
     expect ask() == "ACCEPT known" and ask(from: "new@far.test") == "ACCEPT trusted"
@@ -1248,14 +1264,6 @@ test "an exemption that's dated further ahead than a lowered retention is swept"
   })
 }
 
-// Makes the usual sender known to these recipients, and returns the time of its retries.
-fn become_known(recipients: [Str] = ["ann@example.ch"]) -> Moment {
-  p = now() + 300s
-  for to in recipients { expect ask(to: to, at: p - 300s) == "DEFER 300" }
-  for to in recipients { expect ask(to: to, at: p) == "ACCEPT retried" }
-  p
-}
-
 test "a weekly newsletter never waits again" {
   with_server(() => {
     p = become_known()
@@ -1290,7 +1298,7 @@ test "mail that was overtaken doesn't shorten a renewal" {
 
 test "mail renews its own record, under any spelling, and no other" {
   with_server(() => {
-    p = become_known(["ann@example.ch", "urs@example.ch"])
+    p = become_known(recipients: ["ann@example.ch", "urs@example.ch"])
     expect ask("192.0.2.77", "prvs=0002bbbbbb=Bo@far.test", at: p + day * 20) == "ACCEPT known"
     expect ask(at: p + day * 40) == "ACCEPT known"
     expect ask(to: "urs@example.ch", at: p + day * 40) == "DEFER 300"
@@ -1510,21 +1518,21 @@ test "no source route changes a verdict, what an exemption covers, or what an er
   in_erasure: ShortRoute,
 ) {
   (bo, ann) = ("bo@far.test", "ann@example.ch")
+  (from, to) = (as_field(bo, routes: [in_mail]), as_field(ann, routes: [in_mail]))
+  (sender, recipient) =
+    (as_field(bo, routes: [in_exemption]), as_field(ann, routes: [in_exemption]))
   with_server(() => {
     for erased in [bo, ann] {
       t = now()
-      expect ask(from: via(in_mail, bo), to: via(in_mail, ann), at: t) == "DEFER 300"
+      expect ask(from: from, to: to, at: t) == "DEFER 300"
       expect ask(at: t + 10s) == "DEFER 290"
-      expect send(request("EXEMPT\t*\t{via(in_exemption, bo)}\t{via(in_exemption, ann)}\t900", t))
-        == exempted(t + 900s)
+      expect send(request("EXEMPT\t*\t{sender}\t{recipient}\t900", t)) == exempted(t + 900s)
       expect ask() == "ACCEPT exempt"
-      expect erase(via(in_erasure, erased)) == "ERASED"
+      expect erase(as_field(erased, routes: [in_erasure])) == "ERASED"
       expect record_count() == 0 and exemption_count() == 0
     }
   })
 }
-
-fn via(route: Route, address: Str) -> Text { routed(address, [route]).replace("\t", " ") }
 
 test "the empty sender can't be erased under another spelling" {
   with_server(() => {
@@ -1540,20 +1548,13 @@ test "the empty sender can't be erased under another spelling" {
   })
 }
 
-// Like `send(request(command))`, but with one byte for each character.
-fn send_in_latin_1(command: Str) -> Text {
-  body = "{now().seconds()}\t{command}".char_list().map(char => u8(Int(char)))
-  signature = codec.hex(sha256.hmac(request_key, body).to_send())
-  udp_connect_to("mx", 8090)
-  reply = write_bytes("mx", concat([signature, "\t", body]), 5s).bytes().utf8_lossy()
-  reply.trim_prefix("{signature}\t").trim_end().replace("\t", " ")
-}
+fn in_latin_1(text: Str) -> List<u8> { text.char_list().map(char => u8(Int(char))) }
 
 test "an erasure in Latin-1, or of two addresses, is refused" {
   with_server(() => {
     t = now()
     expect ask(to: "eva@zürich.ch", at: t) == "DEFER 300"
-    expect send_in_latin_1("ERASE\teva@zürich.ch") == "ERROR malformed"
+    expect send(request(in_latin_1("ERASE\teva@zürich.ch"))) == "ERROR malformed"
     for separator in [",", "\n", " "] {
       expect erase("eva@zürich.ch{separator}urs@example.ch") == "ERROR malformed"
     }
@@ -1567,9 +1568,9 @@ test "an address that can't be erased still gets a verdict, and can be exempt" {
   mail = "CHECK\t192.0.2.1\tbo@far.test\t{address}"
   with_server(() => {
     t = now()
-    expect send_in_latin_1(mail) == "DEFER 300"
-    expect send_in_latin_1("EXEMPT\t*\t*\t{address}\t900") == exempted(t + 900s)
-    expect send_in_latin_1(mail) == "ACCEPT exempt"
+    expect send(request(in_latin_1(mail))) == "DEFER 300"
+    expect send(request(in_latin_1("EXEMPT\t*\t*\t{address}\t900"))) == exempted(t + 900s)
+    expect send(request(in_latin_1(mail))) == "ACCEPT exempt"
   })
 }
 
