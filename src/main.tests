@@ -2,101 +2,24 @@
 import codec
 import file_details
 import io
-import sha256
 import tasks
 import server/scenarios {
   checkpoint, count_writes_containing, day, kill, main_host, move_clock, power_loss, run_command,
-  send_sigterm, set_disk_fault, start, stored_rows, udp_connect_to, wait, write_bytes, write_file,
+  send_sigterm, set_disk_fault, start, wait, write_bytes, write_file,
 }
 import ./surroundings { Route, Surrounding, routed, surrounded }
+import ./scenes/helpers {
+  ask, attempt, become_known, erase, exempt, exempted, exemption, exemption_count,
+  files_have_pseudonym, move_clock_to, now, places, pseudonym_key, record_count, request,
+  request_key, send, sign, unlucky_client, with_no_server, with_server,
+}
 
 with scenarios
-
-const places: List<Text> = ["--listen", "127.0.0.1:8090", "--data", "data", "--pools", "pools.json"]
-
-const request_key = "a key that the mail servers share"
-const pseudonym_key: Text = "p".repeat(32)
-const secrets: List<Text> = ["REQUEST_KEY={request_key}", "PSEUDONYM_KEY={pseudonym_key}"]
-
-const pools = `{"bigmail": ["203.0.113.0/24", "198.18.0.0/15", "2001:db8:b16::/48"]}`
-
-fn with_server(flags: Str = "", scenario: fn()) {
-  all_settings = places + flags.words().map<Text>(word => word) + secrets
-  scenarios.run(
-    main,
-    settings: all_settings.map(it => it[..]),
-    files: [("pools.json", pools)],
-    scenario,
-  )
-}
 
 // Returns the exit code of a server that's started with these variables and flags.
 fn exit_code_with(variables: Str = "", flags: Str = "") -> Int {
   run_command("{variables} {places.join(" ")} {flags}").exit_code
 }
-
-fn with_no_server(pools_json: Str = pools, scenario: fn()) {
-  scenarios.run(
-    main,
-    autostart: false,
-    settings: secrets.map(it => it[..]),
-    files: [("pools.json", pools_json)],
-    scenario,
-  )
-}
-
-fn sign(body: [u8], key: Str = request_key) -> List<u8> {
-  concat([codec.hex(sha256.hmac(key, body).to_send()), "\t", body, "\n"])
-}
-
-// The server's date, in whole seconds as a request has it.
-fn now() -> Moment { Moment.from_ms(checkpoint().at).round_down(1s) }
-
-// Moves the clock on to this time, unless it's there already.
-fn move_clock_to(time: Moment) {
-  if time > now() { move_clock(time - Moment.from_ms(checkpoint().at)) }
-}
-
-// Makes a datagram that's dated `at`, or else now.
-fn request(command: [u8], at: Moment? = none, key: Str = request_key) -> List<u8> {
-  sign(concat(["{(at else now()).seconds()}\t", command]), key)
-}
-
-fn attempt(
-  client: Str = "192.0.2.1",
-  from: Str = "bo@far.test",
-  to: Str = "ann@example.ch",
-  at: Moment? = none,
-) -> List<u8> {
-  request("CHECK\t{client}\t{from}\t{to}", at)
-}
-
-// Returns the fields of the reply after its signature, with spaces between them.
-fn send(datagram: [u8], mail_server: Str = "mx") -> Text {
-  udp_connect_to(mail_server, 8090)
-  reply = write_bytes(mail_server, datagram, 5s).bytes().utf8_lossy()
-  if reply.is_empty() { return "no reply" }
-  signature = datagram.cut('\t').0.utf8_lossy()
-  fields = reply.strip_prefix("{signature}\t") else panic("a reply to another request")
-  fields.trim_end().replace("\t", " ")
-}
-
-// Sends mail now, or at its own time if that's still to come.
-fn ask(
-  client: Str = "192.0.2.1",
-  from: Str = "bo@far.test",
-  to: Str = "ann@example.ch",
-  at: Moment? = none,
-) -> Text {
-  if at is some(time) { move_clock_to(time) }
-  send(attempt(client, from, to, at))
-}
-
-// A socket for a request that meets faults. A late or second reply may be left in it, so nothing
-// else is sent from it.
-const unlucky_client = "unlucky"
-
-fn erase(address: Str) -> Text { send(request("ERASE\t{address}"), "operator") }
 
 test "an unfamiliar sender is deferred, and is accepted after a proper retry" {
   with_server(() => {
@@ -154,22 +77,6 @@ test "mail for another recipient isn't a retry, though both look like bounce add
     expect ask(to: "return-2@example.ch") == "DEFER 300"
     expect ask(to: "return-1@example.ch") == "ACCEPT retried"
   })
-}
-
-// Takes each sender's mail to each recipient, on the usual network, through a first attempt and a
-// proper retry. Returns the time of the retries.
-fn become_known(
-  senders: [Str] = ["bo@far.test"],
-  recipients: [Str] = ["ann@example.ch"],
-) -> Moment {
-  retried_at = now() + 5m
-  for (at, reply) in [(retried_at - 5m, "DEFER 300"), (retried_at, "ACCEPT retried")] {
-    for from in senders {
-      for to in recipients { expect ask(from: from, to: to, at: at) == reply }
-    }
-  }
-
-  retried_at
 }
 
 test "five successful retries make a network trusted, until the first of them expires" {
@@ -287,8 +194,6 @@ test "a datagram that isn't properly signed gets no reply, and leaves no record"
     expect record_count() == 1
   })
 }
-
-fn record_count() -> Size { stored_rows("records").size }
 
 test "an erasure that isn't properly signed gets no reply, and removes nothing" {
   with_server(() => {
@@ -417,19 +322,6 @@ test "an erasure finds a recipient's records, however the mail spelled the addre
     expect erase(in_erasure) == "ERASED"
     expect record_count() == 0
   })
-}
-
-// Whether any file has an address's pseudonym, or would after a power failure. The store keeps its
-// bytes together in sevens, and escapes some, so expect to find it before you expect it to be gone.
-fn files_have_pseudonym(address: Str) -> Bool {
-  pseudonym = sha256.hmac(pseudonym_key, "address \{{address.size}:{address}}").to_send()
-  files = main_host().edit_disk(disk => {
-    var after_power_loss = disk.at_snapshot()
-    after_power_loss.restart(0)  // With this seed, all that wasn't synced is lost.
-    disk.files.values() + after_power_loss.files.values()
-  })
-
-  files.any(file => file.contains(pseudonym[..7]) or file.contains(pseudonym[7..14]))
 }
 
 test "the server's first erasure rewrites the files" {
@@ -864,20 +756,6 @@ test "a mistake in the pools is refused" {
     expect exit_code_with() == 2 and since.was_logged("pools")
   })
 }
-
-// Spaces in `fields` stand for tabs.
-fn exemption(fields: Str, at: Moment) -> List<u8> {
-  request("EXEMPT\t{fields.replace(" ", "\t")}", at)
-}
-
-fn exempt(fields: Str, at: Moment) -> Text {
-  move_clock_to(at)
-  send(exemption(fields, at), "operator")
-}
-
-fn exempted(end: Moment) -> Text { "EXEMPTED {end.seconds()}" }
-
-fn exemption_count() -> Size { stored_rows("exemptions").size }
 
 test "requests whose fields mean the same are about one exemption, and no others are" {
   with_server(() => {
