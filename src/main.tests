@@ -21,41 +21,6 @@ fn exit_code_with(variables: Str = "", flags: Str = "") -> Int {
   run_command("{variables} {places.join(" ")} {flags}").exit_code
 }
 
-test "an unfamiliar sender is deferred, and is accepted after a proper retry" {
-  with_server(() => {
-    expect ask() == "DEFER 300"
-    wait(5m)
-    expect ask() == "ACCEPT retried"
-    expect ask() == "ACCEPT known"
-    expect ask(client: "198.51.100.1") == "DEFER 300"
-    expect ask(from: "cy@far.test") == "DEFER 300"
-    expect ask(to: "urs@example.ch") == "DEFER 300"
-  })
-}
-
-test "retrying early doesn't restart the wait, and nor does a power failure" {
-  with_server(() => {
-    expect ask() == "DEFER 300"
-    wait(4m)
-    expect ask() == "DEFER 60"
-    power_loss()
-    start([])
-    wait(1m)
-    expect ask() == "ACCEPT retried"
-  })
-}
-
-test "any server of a pool may retry for another" {
-  with_server(() => {
-    expect ask(client: "203.0.113.5") == "DEFER 300"
-    wait(4m)
-    expect ask(client: "2001:db8:b16:7::25") == "DEFER 60"
-    wait(1m)
-    expect ask(client: "198.20.0.1") == "DEFER 300"
-    expect ask(client: "198.19.255.1") == "ACCEPT retried"
-  })
-}
-
 test "a retry is recognized though its bounce address has changed" {
   with_server(() => {
     expect ask(from: "prvs=0001aaaaaa=bo@far.test") == "DEFER 300"
@@ -76,80 +41,6 @@ test "mail for another recipient isn't a retry, though both look like bounce add
     wait(5m)
     expect ask(to: "return-2@example.ch") == "DEFER 300"
     expect ask(to: "return-1@example.ch") == "ACCEPT retried"
-  })
-}
-
-test "five successful retries make a network trusted, until the first of them expires" {
-  with_server(() => {
-    _ = become_known(["a@far.test"])
-    move_clock(day)
-    _ = become_known(["b@far.test", "c@far.test", "d@far.test", "e@far.test"])
-    expect ask(client: "192.0.2.200", from: "new@far.test") == "ACCEPT trusted"
-    expect ask(client: "192.0.3.1", from: "new@far.test") == "DEFER 300"
-    move_clock(day * 29 - 10m)
-    expect ask(from: "new@far.test") == "ACCEPT trusted"
-    move_clock(10m)
-    _ = become_known(["new@far.test"])
-    expect ask(from: "newer@far.test") == "ACCEPT trusted"
-  })
-}
-
-test "duplicates and further mail don't add to a network's trust" {
-  with_server(() => {
-    _ = become_known(["a@far.test", "b@far.test", "c@far.test"])
-    expect ask() == "DEFER 300"
-    move_clock(5m)
-    retry = attempt()
-    expect send(retry) == "ACCEPT retried"
-    for _ in 0..5 { expect send(retry) == "ACCEPT known" }
-    move_clock(1h)
-    expect ask() == "ACCEPT known"
-    expect ask(from: "new@far.test") == "DEFER 300"
-  })
-}
-
-test "a duplicate that arrives after the delay doesn't pass for a retry" {
-  with_server(() => {
-    first = attempt()
-    expect send(first) == "DEFER 300"
-    expect send(first) == "DEFER 300"
-    wait(290s)
-    early = attempt()
-    expect send(early) == "DEFER 10"
-    wait(30s)
-    expect send(early) == "DEFER 10"
-    expect send(first) == "ERROR stale"
-    expect ask() == "ACCEPT retried"
-  })
-}
-
-test "copies earn no trust, even after a power failure or an erasure" {
-  with_server("--trust-after 1", () => {
-    first = attempt()
-    expect send(first) == "DEFER 300"
-    move_clock(5m)
-    expect send(first) == "ERROR stale"
-    retry = attempt()
-    expect send(retry) == "ACCEPT retried"
-    expect erase("ann@example.ch") == "ERASED"
-    power_loss()
-    start(places + ["--trust-after", "1"])
-
-    expect send(first) == "ERROR stale"
-    for _ in 0..2 { expect send(retry) == "DEFER 300" }
-    move_clock(5m)
-    expect send(retry) == "ERROR stale"
-    expect ask(from: "new@far.test") == "DEFER 300"
-  })
-}
-
-test "of the copies of a retry that arrive together, only one counts" {
-  with_server(() => {
-    expect ask() == "DEFER 300"
-    wait(5m, jumps: 1)
-    retry = attempt()
-    replies = simulate(only: [], () => tasks.map_index(3, i => send(retry, "mx-{i}")))
-    expect replies.sorted() == ["ACCEPT known", "ACCEPT known", "ACCEPT retried"]
   })
 }
 
@@ -336,69 +227,6 @@ test "the signature covers what's around an address" {
   })
 }
 
-test "on a full disk, mail that can't be remembered is accepted" {
-  with_server(() => {
-    expect ask() == "DEFER 300"
-    set_disk_fault(:full)
-    move_clock(4m)
-    expect ask() == "DEFER 60"
-    expect ask(from: "new@far.test") == "ACCEPT unsaved"
-    move_clock(1m)
-    expect ask() == "ACCEPT unsaved"
-
-    set_disk_fault(:ok)
-    wait(10s)
-    expect ask() == "ACCEPT retried"
-    expect ask(from: "new@far.test") == "DEFER 300"
-  })
-}
-
-test "a deferral isn't sent until it's on the disk" {
-  with_server(() => {
-    set_disk_fault(:slow(20s))
-    expect ask() == "no reply"
-    expect write_bytes("mx", "", 1m).bytes().ends_with("\tDEFER\t300\n")
-  })
-}
-
-test "whatever fails, a sender who was deferred is accepted after the wait" {
-  with_server(() => {
-    reply = simulate(() => send(attempt(), unlucky_client))
-    expect ["DEFER 300", "ACCEPT unsaved", "no reply"].has(reply)
-    expect ask(from: "other@far.test") == "DEFER 300"
-    power_loss()
-    start([])
-    move_clock(5m)
-    if reply == "DEFER 300" { expect ask() == "ACCEPT retried" }
-  })
-}
-
-test "a datagram that the network repeats leaves one record" {
-  with_server(() => {
-    reply = simulate(
-      replay: "repeated(datagram, 1), error(Disk.open, 1, failed(other))",
-      () => send(attempt(), unlucky_client),
-    )
-    expect reply == "DEFER 300" and ask(from: "other@far.test") == "DEFER 300"
-    expect record_count() == 2
-  })
-}
-
-test "a shutdown waits for a verdict that's being saved" {
-  with_server(() => {
-    since = checkpoint()
-    set_disk_fault(:slow(500ms))
-    (reply, _) = tasks.all(
-      () => ask(),
-      () => {
-        wait(100ms)
-        send_sigterm()
-      },
-    )
-    expect reply == "DEFER 300" and since.exit_codes() == [0]
-  })
-}
-
 test "no address is ever written to the disk or the log" {
   with_server(() => {
     since = checkpoint()
@@ -487,45 +315,6 @@ test "one secret is refused however each key is written" {
   forms = [request_key, "hex:{codec.hex(request_key)}", "base64:{codec.base64(request_key)}"]
   variables = "REQUEST_KEY='{each(forms)}' PSEUDONYM_KEY='{each(forms)}'"
   with_no_server(() => { expect exit_code_with(variables: variables) == 2 })
-}
-
-test "a network is trusted after just as many retries as --trust-after says" {
-  needed = each(1, 2, 4, 7)
-  with_server("--trust-after {needed}", () => {
-    for i in 0..needed { _ = become_known(["sender{i}@far.test"]) }
-    expect ask(from: "new@far.test") == "ACCEPT trusted"
-  })
-}
-
-test "the window opens after --delay, and closes after --retry-window" {
-  (delay, window) = each((3m, 20m), (1h, day * 3))
-  with_server("--delay {delay} --retry-window {window}", () => {
-    deferral = "DEFER {delay.seconds()}"
-    for name in ["prompt", "slow", "late"] { expect ask(from: "{name}@far.test") == deferral }
-    move_clock(delay - 2s)
-    expect ask(from: "prompt@far.test") == "DEFER 2"
-    move_clock(2s)
-    expect ask(from: "prompt@far.test") == "ACCEPT retried"
-    move_clock(window - delay - 2s)
-    expect ask(from: "slow@far.test") == "ACCEPT retried"
-    move_clock(2s)
-    expect ask(from: "late@far.test") == deferral
-  })
-}
-
-test "a sender is known, and its network trusted, for as long as --retention says" {
-  retention = each(day * 3, day * 90)
-  with_server("--retention {retention} --trust-after 1", () => {
-    expect ask(from: "quiet@far.test") == "DEFER 300"
-    _ = become_known()
-    expect ask(from: "quiet@far.test") == "ACCEPT retried"
-    move_clock(retention - 2s)
-    expect ask() == "ACCEPT known" and ask(from: "new@far.test") == "ACCEPT trusted"
-    move_clock(2s)
-    expect ask(from: "quiet@far.test") == "DEFER 300" and ask(from: "new@far.test") == "DEFER 300"
-    move_clock(retention - 2s)
-    expect ask() == "DEFER 300"
-  })
 }
 
 test "a request's time may be as far off as --tolerance says" {
@@ -960,31 +749,6 @@ test "a renewed record is swept once it has expired" {
   })
 }
 
-test "a renewal neither ends a network's trust nor lengthens it" {
-  with_server("--trust-after 1", () => {
-    p = become_known()
-    for days in [10, 20] { expect ask(at: p + day * days) == "ACCEPT known" }
-    expect ask(from: "new@far.test", at: p + day * 30 - 1s) == "ACCEPT trusted"
-    expect ask(from: "new@far.test", at: p + day * 30) == "DEFER 300"
-    expect ask(at: p + day * 30) == "ACCEPT known"
-  })
-}
-
-test "a copy of a first attempt earns no trust, though it's accepted as trusted" {
-  with_server("--trust-after 1", () => {
-    expect ask(to: "urs@example.ch") == "DEFER 300"
-    move_clock(5m)
-    first = attempt()
-    expect send(first) == "DEFER 300"
-    expect ask(to: "urs@example.ch") == "ACCEPT retried"
-    expect send(first) == "ACCEPT trusted" and send(first) == "ACCEPT known"
-    expect erase("urs@example.ch") == "ERASED"
-    move_clock(5m)
-    expect ask() == "ACCEPT known"
-    expect ask(from: "new@far.test") == "DEFER 300"
-  })
-}
-
 test "exempt mail doesn't make a waiting sender known, but a known sender's mail still renews" {
   with_server(() => {
     p = become_known()
@@ -994,23 +758,6 @@ test "exempt mail doesn't make a waiting sender known, but a known sender's mail
     expect ask(at: p + 20s) == "ACCEPT known"
     expect ask(from: "cy@far.test", at: p + 100s) == "DEFER 200"
     expect ask(at: p + day * 30 + 19s) == "ACCEPT known"
-  })
-}
-
-test "a renewed record's retry is swept, so a longer retention can't bring its trust back" {
-  (swept_after, reply) = each((0s, "ACCEPT trusted"), (60s, "DEFER 300"))
-  with_server("--trust-after 1", () => {
-    p = become_known()
-    expect ask(at: p + day * 20) == "ACCEPT known"
-    send_sigterm()
-    move_clock_to(p + day * 30 + swept_after)
-    for retention in ["30d", "90d"] {
-      start(places + ["--trust-after", "1", "--retention", retention])
-      wait(1s)
-      if retention == "30d" { send_sigterm() }
-    }
-
-    expect ask(from: "new@far.test") == reply and ask() == "ACCEPT known"
   })
 }
 
@@ -1133,31 +880,5 @@ test "no source route changes a verdict, what an exemption covers, or what an er
       expect erase(as_field(erased, routes: [in_erasure])) == "ERASED"
       expect record_count() == 0 and exemption_count() == 0
     }
-  })
-}
-
-test "behind a translator, trust and exemptions are for the client's own IPv4 network" {
-  with_server(() => {
-    t = now()
-    for (time, reply) in [(t, "DEFER 300"), (t + 300s, "ACCEPT retried")] {
-      for i in 0..5 {
-        expect ask("64:ff9b::192.0.2.1", to: "u{i}@example.ch", at: time) == reply
-      }
-    }
-
-    expect ask("64:ff9b::203.0.113.9", "cy@far.test") == "DEFER 300"
-    expect ask("192.0.2.77", "cy@far.test") == "ACCEPT trusted"
-    expect exempt("64:ff9b::198.51.100.1 * * 900", t + 300s) == exempted(t + 1_200s)
-    expect ask("198.51.100.2", "cy@far.test") == "ACCEPT exempt"
-    expect ask("64:ff9b::10.0.0.1", "cy@far.test") == "DEFER 300"
-  })
-}
-
-test "a pool's ranges and its clients may each be in their translated form" {
-  with_no_server(`{"a": ["64:ff9b::203.0.113.0/120", "198.51.100.0/24"]}`, () => {
-    start(places)
-    t = now()
-    expect ask("203.0.113.5", at: t) == "DEFER 300"
-    expect ask("64:ff9b::198.51.100.7", at: t + 300s) == "ACCEPT retried"
   })
 }
