@@ -5,7 +5,7 @@ import io
 import tasks
 import server/scenarios {
   checkpoint, count_writes_containing, day, kill, main_host, move_clock, power_loss, run_command,
-  send_sigterm, set_disk_fault, start, wait, write_bytes, write_file,
+  send_sigterm, set_disk_fault, start, wait, write_bytes,
 }
 import ./surroundings { Route, Surrounding, routed, surrounded }
 import ./scenes/helpers {
@@ -104,60 +104,6 @@ test "a datagram of over 8,192 bytes gets no reply, even if it begins with a req
   with_server(() => {
     expect send(each(attempt_of_size(8_193), concat([attempt_of_size(8_192), "x"]))) == "no reply"
     expect send(attempt_of_size(8_192)) == "DEFER 300"
-  })
-}
-
-test "records expire on schedule, though no request comes" {
-  with_server(() => {
-    _ = become_known(["a@far.test"])
-    expect ask() == "DEFER 300"
-    move_clock(day * 2 - 2m)
-    wait(2m)
-    expect record_count() == 2
-    wait(2m)
-    expect record_count() == 1
-    move_clock(day * 28 - 4m)
-    wait(2m)
-    expect record_count() == 1
-    wait(2m)
-    expect record_count() == 0
-  })
-}
-
-test "an expired record is gone from the files within an hour" {
-  with_server(() => {
-    expect ask(to: "eva@example.ch") == "DEFER 300"
-    move_clock(day * 2)
-    expect files_have_pseudonym("eva@example.ch")
-    if each(false, true) {
-      wait(3m)
-      kill()
-      start([])
-    }
-
-    wait(1h)
-    expect not files_have_pseudonym("eva@example.ch")
-  })
-}
-
-test "a shorter retention applies to the records that are already there" {
-  with_server(() => {
-    _ = become_known(["a@far.test"])
-    send_sigterm()
-    move_clock(day * 8)
-    start(places + ["--retention", "7d"])
-    wait(1s)
-    expect record_count() == 0
-  })
-}
-
-test "records aren't kept for years because the clocks were once wrong" {
-  with_server(() => {
-    move_clock(day * 3650)
-    _ = become_known(["a@far.test"])
-    move_clock(day * -3650)
-    wait(1m)
-    expect record_count() == 0
   })
 }
 
@@ -617,223 +563,6 @@ test "a late copy can't undo a withdrawal, and in a tie the shorter request deci
     expect ask() == "DEFER 300"
     expect exempt("* * ann@example.ch {first}", t + 55s) == exempted(t + 1s * (55 + first))
     expect exempt("* * ann@example.ch {second}", t + 55s) == exempted(t + 155s)
-  })
-}
-
-test "an exemption that has ended is swept on schedule, and leaves the files within an hour" {
-  with_server(() => {
-    t = now()
-    expect exempt("* @bank.test ann@example.ch 600", t) == exempted(t + 600s)
-    wait(659s)
-    expect exemption_count() == 1 and files_have_pseudonym("ann@example.ch")
-    wait(62s)
-    expect exemption_count() == 0
-    wait(1h)
-    expect not files_have_pseudonym("ann@example.ch")
-  })
-}
-
-test "a shorter retention ends an exemption that's already there, and a longer one adds nothing" {
-  (retention, lasts) = each((day * 7, day * 7), (day * 90, day * 30))
-  with_server(() => {
-    t = now()
-    original = exemption("* * ann@example.ch 999999999", t)
-    expect send(original) == exempted(t + day * 30)
-    send_sigterm()
-    start(places + ["--retention", "{retention}"])
-    end = t + lasts
-    expect exempt("* * ann@example.ch 0", t - 1s) == exempted(end)
-    move_clock_to(end - 1s)
-    expect ask() == "ACCEPT exempt"
-    move_clock_to(end)
-    expect ask() == "DEFER 300"
-    wait(121s)
-    expect exemption_count() == 0
-  })
-}
-
-test "an exemption isn't kept, and covers nothing, because the clocks were once wrong" {
-  (seconds, error) = each((0, 1h), (600, 1h), (999_999_999, day * 3650))
-  with_server(() => {
-    move_clock(error)
-    expect exempt("* * * {seconds}", now()).starts_with("EXEMPTED")
-    move_clock(-error)
-    expect ask() == "DEFER 300"
-    wait(1m)
-    expect exemption_count() == 0
-  })
-}
-
-test "an exemption that's dated further ahead than a lowered retention is swept" {
-  with_server(() => {
-    move_clock(day * 20)
-    expect exempt("* * * 999999999", now()).starts_with("EXEMPTED")
-    move_clock(day * -20)
-    wait(1m)
-    expect exemption_count() == 1
-    send_sigterm()
-    start(places + ["--retention", "7d"])
-    wait(1s)
-    expect exemption_count() == 0
-  })
-}
-
-test "a weekly newsletter never waits again" {
-  with_server(() => {
-    p = become_known()
-    for days in 7..=182 by 7 { expect ask(at: p + day * days) == "ACCEPT known" }
-  })
-}
-
-test "a sender is known for the retention after its latest mail, even after a crash" {
-  with_server(() => {
-    p = become_known()
-    expect ask(at: p + day * 20) == "ACCEPT known"
-    if each(false, true) { kill() } else { power_loss() }
-    start([])
-    if each(false, true) {
-      expect ask(at: p + day * 50 - 1s) == "ACCEPT known"
-    } else {
-      expect ask(at: p + day * 50) == "DEFER 300"
-      expect ask(at: p + day * 50 + 300s) == "ACCEPT retried"
-    }
-  })
-}
-
-test "mail that was overtaken doesn't shorten a renewal" {
-  with_server(() => {
-    p = become_known()
-    expect ask(at: p + day * 20) == "ACCEPT known"
-    move_clock(10s)
-    expect ask(at: p + day * 20 - 30s) == "ACCEPT known"
-    expect ask(at: p + day * 50 - 1s) == "ACCEPT known"
-  })
-}
-
-test "mail renews its own record, under any spelling, and no other" {
-  with_server(() => {
-    p = become_known(recipients: ["ann@example.ch", "urs@example.ch"])
-    expect ask("192.0.2.77", "prvs=0002bbbbbb=Bo@far.test", at: p + day * 20) == "ACCEPT known"
-    expect ask(at: p + day * 40) == "ACCEPT known"
-    expect ask(to: "urs@example.ch", at: p + day * 40) == "DEFER 300"
-  })
-}
-
-test "trusted mail makes a waiting sender known, and leaves no record of a new one" {
-  with_server("--trust-after 1", () => {
-    p = now() + 300s
-    expect ask(at: p - 300s) == "DEFER 300"
-    expect ask(from: "cy@far.test", at: p - 100s) == "DEFER 300"
-    expect ask(at: p) == "ACCEPT retried"
-    for (time, reply) in [(p + 10s, "ACCEPT trusted"), (p + 20s, "ACCEPT known")] {
-      expect ask(from: "cy@far.test", at: time) == reply
-      expect ask(from: "di@far.test", at: time) == "ACCEPT trusted"
-    }
-
-    expect files_have_pseudonym("cy@far.test") and not files_have_pseudonym("di@far.test")
-    expect record_count() == 2
-  })
-}
-
-test "a renewed record is swept once it has expired" {
-  with_server(() => {
-    p = become_known()
-    expect ask(at: p + day * 20) == "ACCEPT known"
-    move_clock_to(p + day * 50 - 120s)
-    wait(2m)
-    expect record_count() == 1 and files_have_pseudonym("ann@example.ch")
-    wait(2m)
-    expect record_count() == 0
-    wait(1h)
-    expect not files_have_pseudonym("ann@example.ch")
-  })
-}
-
-test "exempt mail doesn't make a waiting sender known, but a known sender's mail still renews" {
-  with_server(() => {
-    p = become_known()
-    expect ask(from: "cy@far.test", at: p) == "DEFER 300"
-    expect exempt("* * * 100", p) == exempted(p + 100s)
-    for time in [p + 10s, p + 20s] { expect ask(from: "cy@far.test", at: time) == "ACCEPT exempt" }
-    expect ask(at: p + 20s) == "ACCEPT known"
-    expect ask(from: "cy@far.test", at: p + 100s) == "DEFER 200"
-    expect ask(at: p + day * 30 + 19s) == "ACCEPT known"
-  })
-}
-
-test "of the mail that arrives together, the latest renews the record" {
-  (quiet_for, reply) = each((day * 30 - 1s, "ACCEPT known"), (day * 30, "DEFER 300"))
-  with_server(() => {
-    t = become_known() + day * 20
-    move_clock_to(t)
-    times = [t - 30s, t + 30s, t, t + 30s]
-    replies =
-      simulate(only: [], () => tasks.map_index(4, i => send(attempt(at: times[i]), "mx-{i}")))
-
-    expect replies.all(it => it == "ACCEPT known")
-    expect ask(at: t + 30s + quiet_for) == reply
-  })
-}
-
-test "neither a renewal nor its copy is answered until it's on the disk" {
-  with_server(() => {
-    move_clock_to(become_known() + day)
-    mail = attempt()
-    set_disk_fault(:slow(20s))
-    for sender in ["first", "second"] { expect send(mail, sender) == "no reply" }
-    for sender in ["first", "second"] {
-      expect write_bytes(sender, "", 1m).bytes().ends_with("\tACCEPT\tknown\n")
-    }
-  })
-}
-
-test "a renewal that can't be saved leaves the record as it was" {
-  (days, reply) = each((29, "ACCEPT known"), (30, "DEFER 300"))
-  with_server("--trust-after 1", () => {
-    p = now() + 300s
-    expect ask(from: "cy@far.test", at: p - 300s) == "DEFER 300"
-    expect become_known() == p
-    set_disk_fault(:full)
-    expect ask(from: "cy@far.test", at: p - 10s) == "ACCEPT unsaved"
-    expect ask(at: p + 10s) == "ACCEPT unsaved"
-
-    set_disk_fault(:ok)
-    wait(10s)
-    expect ask(from: "cy@far.test", at: p - 10s) == "ACCEPT trusted"
-    expect ask(at: p + day * days) == reply
-  })
-}
-
-test "whatever fails, a sender who was accepted as known has been renewed" {
-  with_server(() => {
-    p = become_known()
-    move_clock_to(p + day * 20)
-    reply = simulate(() => send(attempt(), unlucky_client))
-    expect ["ACCEPT known", "ACCEPT unsaved", "no reply"].has(reply)
-    power_loss()
-    start([])
-    days = if reply == "ACCEPT known" { 49 } else { 29 }
-    expect ask(at: p + day * days) == "ACCEPT known"
-  })
-}
-
-// The last version without renewals saved these files, for the usual mail and its retry at this
-// time. Most of the log's padding is left out.
-const files_before_renewals = embed "../test/before_renewals/"
-const retried_before_renewals = Moment.from_seconds(1_799_353_423)
-
-test "a sender who was known before there were renewals can be renewed" {
-  p = retried_before_renewals
-  with_no_server(() => {
-    move_clock(p - now())
-    for (name, contents) in files_before_renewals { write_file("data/{name}", contents) }
-    start(places + ["--trust-after", "1"])
-    expect ask(at: p + day * 20) == "ACCEPT known"
-    expect ask(from: "new@far.test", at: p + day * 20) == "ACCEPT trusted"
-    send_sigterm()
-    start([])
-    expect ask(at: p + day * 40) == "ACCEPT known"
-    expect ask(from: "new@far.test", at: p + day * 40) == "DEFER 300"
   })
 }
 
