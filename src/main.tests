@@ -4,7 +4,8 @@ import codec
 import io
 import server/scenarios { checkpoint, main_host, run_command, send_sigterm, start, wait }
 import ./scenes/helpers {
-  ask, exempt, exempted, now, places, request, request_key, send, with_no_server, with_server,
+  ask, erase, exempt, exempted, now, places, pseudonym_key, request, request_key, send,
+  with_no_server, with_server,
 }
 
 with scenarios
@@ -69,6 +70,27 @@ test "the server won't start with a key that can't find its exemptions" {
     since = checkpoint()
     expect exit_code_with(variables: "PSEUDONYM_KEY={"q".repeat(32)}") == 2
     expect since.was_logged("isn't the key")
+  })
+}
+
+test "a new key is taken once no records are left, and then the first one is refused" {
+  with_server(() => {
+    expect ask(to: "eva@example.ch") == "DEFER 300"
+    expect erase("eva@example.ch") == "ERASED"
+    start(["PSEUDONYM_KEY={"q".repeat(32)}"])
+    expect ask(to: "eva@example.ch") == "DEFER 300"
+    send_sigterm()
+    expect exit_code_with(variables: "PSEUDONYM_KEY={pseudonym_key}") == 2
+  })
+}
+
+test "a second server on the same data never listens, and the first goes on" {
+  with_server(() => {
+    t = now()
+    expect ask(to: "eva@example.ch") == "DEFER 300"
+    second = run_command("--listen 127.0.0.1:8091 --data data")
+    expect second.exit_code == 3 and second.stdout.is_empty()
+    expect ask(to: "eva@example.ch", at: t + 60s) == "DEFER 240"
   })
 }
 

@@ -86,6 +86,23 @@ test "an erasure finds an address that was pasted with white space or brackets" 
   })
 }
 
+test "an erasure in a form that isn't understood is confirmed, but leaves the records" {
+  with_server(() => {
+    t = now()
+    expect ask(to: "eva@example.ch") == "DEFER 300"
+    for address in [
+      `"eva@example.ch"`,
+      `"eva@example.ch","urs@example.ch"`,
+      "Eva <eva@example.ch>",
+      "prvs=eva=0001aaaaaa@example.ch",
+    ] {
+      expect erase(address) == "ERASED"
+    }
+
+    expect ask(to: "eva@example.ch", at: t + 10s) == "DEFER 290"
+  })
+}
+
 test "an erasure spares a recipient whose address would be the same sender" {
   with_server(() => {
     expect ask(to: "ann-return@example.ch") == "DEFER 300"
@@ -181,6 +198,18 @@ test "one erasure removes more records and exemptions than fit in a batch" {
 
     expect erase("ann@example.ch") == "ERASED"
     expect record_count() == 0 and exemption_count() == 0
+  })
+}
+
+test "a copy of an erasure that's still fresh is carried out again" {
+  with_server(() => {
+    t = now()
+    erasure = request("ERASE\teva@example.ch")
+    expect send(erasure) == "ERASED"
+    expect ask(to: "eva@example.ch", at: t + 10s) == "DEFER 300"
+    move_clock_to(t + 20s)
+    expect send(erasure) == "ERASED"
+    expect ask(to: "eva@example.ch", at: t + 30s) == "DEFER 300"
   })
 }
 

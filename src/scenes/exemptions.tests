@@ -143,6 +143,16 @@ test "requests whose fields mean the same are about one exemption, and no others
   })
 }
 
+test "a short exemption for a tagged address replaces its mailbox's lasting one" {
+  with_server(() => {
+    t = now()
+    expect exempt("* * eva@example.ch 999999999", t) == exempted(t + day * 30)
+    expect exempt("* * eva+bank@example.ch 10", t + 5s) == exempted(t + 15s)
+    expect ask(to: "eva@example.ch", at: t + 14s) == "ACCEPT exempt"
+    expect ask(to: "eva@example.ch", at: t + 15s) == "DEFER 300"
+  })
+}
+
 test "of the requests for an exemption that arrive together, the latest decides" {
   with_server(() => {
     t = now()

@@ -1,6 +1,6 @@
 // Which clients count as one network.
-import server/scenarios { start, wait }
-import ./helpers { ask, exempt, exempted, now, places, with_no_server, with_server }
+import server/scenarios { start, wait, write_file }
+import ./helpers { ask, become_known, exempt, exempted, now, places, with_no_server, with_server }
 
 with scenarios
 
@@ -38,5 +38,24 @@ test "a pool's ranges and its clients may each be in their translated form" {
     t = now()
     expect ask("203.0.113.5", at: t) == "DEFER 300"
     expect ask("64:ff9b::198.51.100.7", at: t + 300s) == "ACCEPT retried"
+  })
+}
+
+test "a pool that's added or renamed is a new network, and the old one is back once it's gone" {
+  with_no_server(() => {
+    no_pools: List<Text> = ["--listen", "127.0.0.1:8090", "--data", "data"]
+    start(no_pools)
+    t = now()
+    expect become_known(recipients: ["eva@example.ch"]) == t + 300s
+    expect exempt("192.0.2.1 * urs@example.ch 9000", t + 300s) == exempted(t + 9_300s)
+    for (name, at) in [("a", t + 400s), ("b", t + 500s)] {
+      write_file("pools.json", "\{\"{name}\": [\"192.0.2.0/24\"]}")
+      start(places)
+      for to in ["eva@example.ch", "urs@example.ch"] { expect ask(to: to, at: at) == "DEFER 300" }
+    }
+
+    start(no_pools)
+    expect ask(to: "eva@example.ch", at: t + 600s) == "ACCEPT known"
+    expect ask(to: "urs@example.ch", at: t + 600s) == "ACCEPT exempt"
   })
 }

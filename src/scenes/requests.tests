@@ -46,6 +46,18 @@ test "the signature covers what's around an address" {
   })
 }
 
+test "only one final newline may be unsigned, and the signature may be in capitals" {
+  with_server(() => {
+    t = now()
+    signed = attempt(to: "eva@example.ch").trim_end()
+    for ending in ["\r\n", "\n\n"] { expect send(concat([signed, ending])) == "no reply" }
+
+    // `send` checks that the reply repeats the signature just as it was sent.
+    expect send(concat([signed[..64].upper_ascii(), signed[64..]])) == "DEFER 300"
+    expect ask(to: "eva@example.ch\r", at: t + 10s) == "DEFER 290"
+  })
+}
+
 test "an exemption that's stale or wrongly signed does nothing" {
   with_server(() => {
     t = now()
