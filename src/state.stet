@@ -1,5 +1,5 @@
 // The saved state, which has one record for each relationship, and one for each exemption.
-part proofs/state
+part state/trust, state/exempting, proofs/state
 
 import server/saved_state
 import server/store
@@ -7,10 +7,6 @@ import ./exemptions { Exemption }
 import ./greylist { Record, Verdict }
 import ./policy { Policy }
 import ./pseudonyms { Pseudonym, anything }
-
-// The store counts any number of retries at once, but a proof can only follow a walk through them.
-// Up to this many, the walk costs much less than saving a verdict.
-const max_walked_retries = 20
 
 pub data Relationship { network: Pseudonym, sender: Pseudonym, recipient: Pseudonym }
 pub Relationship is Ordered
@@ -93,128 +89,6 @@ pub fn State.record_of(self, relationship: Relationship) -> Record? { @records.g
 
 pub fn State.exemption_of(self, scope: Scope) -> Exemption? { @exemptions.get(scope) }
 
-// Whether this relationship is one of the network's successful retries, and is still remembered.
-spec fn State.vouches(
-  self,
-  key: Relationship,
-  network: Pseudonym,
-  at: Moment,
-  policy: Policy,
-) -> Bool {
-  key.network == network
-    and @records.row(key) is some(record)
-    and -policy.retention < at - record.since < policy.retention
-    and (record.stage is :passed
-      or (record.stage is :renewed(some(retry))
-        and -policy.retention < at - retry < policy.retention))
-}
-
-spec fn State.retries_of(self, network: Pseudonym, at: Moment, policy: Policy) -> [Relationship] {
-  claim result.all_distinct(key => key)
-  claim every key: Relationship { result.has(key) == @vouches(key, network, at, policy) }
-
-  @records.contents().keys().filter(key => @vouches(key, network, at, policy))
-}
-
-// Trust isn't saved, but is counted from the records. So a relationship can't count twice, and
-// trust ends with its evidence.
-fn State.is_trusted(self, network: Pseudonym, at: Moment, policy: Policy) -> Bool {
-  spec retries = @retries_of(network, at, policy)
-  claim if policy.trust_after <= 20 { result == (retries.size >= policy.trust_after) }
-
-  // The index of retries can't tell if a record has been renewed by clocks that were far ahead.
-  if policy.trust_after > max_walked_retries
-      and @records.all_by(it => it.known).from(at + policy.retention).count() == 0 {
-    remembered = @records
-      .all_by(it => it.retries)
-      .after((short_id(network), at - policy.retention))
-      .before((short_id(network), at + policy.retention))
-    return remembered.count() >= policy.trust_after
-  }
-
-  found = @find_retries(network, at, policy)
-  proof {
-    pigeonhole(found.keys(), key => key, retries)
-    if found.size < policy.trust_after { pigeonhole(retries, key => key, found.keys()) }
-  }
-
-  found.size == policy.trust_after
-}
-
-// Stops as soon as it has enough for the network to be trusted.
-fn State.find_retries(self, network: Pseudonym, at: Moment, policy: Policy) -> Set<Relationship> {
-  claim result.size <= policy.trust_after
-  claim every key in result { @vouches(key, network, at, policy) }
-  claim result.size == policy.trust_after or every key: Relationship {
-    if @vouches(key, network, at, policy) { result.has(key) }
-  }
-
-  candidates = @records
-    .all_by(it => it.retries)
-    .from((short_id(network), at - policy.retention))
-    .through((short_id(network), at + policy.retention))
-  var found = Set<Relationship>()
-  for row in candidates {
-    invariant found.size < policy.trust_after
-    invariant every key in found { @vouches(key, network, at, policy) }
-    invariant every key: Relationship {
-      if @vouches(key, network, at, policy) { found.has(key) or _rest.rows_left().has(key) }
-    }
-
-    (relationship, record) = (row.key(), row.value())
-    if relationship.network == network and record.has_live_retry(at, policy) {
-      found.add(relationship)
-    }
-
-    if found.size == policy.trust_after { break }
-  }
-
-  found
-}
-
-spec fn Scope.matches(self, relationship: Relationship, groups: Groups) -> Bool {
-  (@network == anything or @network == relationship.network)
-    and (@sender == anything or @sender == relationship.sender or groups.of_sender.has(@sender))
-    and (@recipient == anything
-      or @recipient == relationship.recipient
-      or groups.of_recipient.has(@recipient))
-}
-
-spec fn State.covers(
-  self,
-  relationship: Relationship,
-  groups: Groups,
-  at: Moment,
-  policy: Policy,
-) -> Bool {
-  any scope: Scope {
-    scope.matches(relationship, groups) and @has_live_exemption(scope, at, policy)
-  }
-}
-
-// Looks up each scope that could match, so its work doesn't grow with the number of exemptions.
-fn State.is_exempt(
-  self,
-  relationship: Relationship,
-  groups: Groups,
-  at: Moment,
-  policy: Policy,
-) -> Bool {
-  claim result == @covers(relationship, groups, at, policy)
-
-  senders = groups.of_sender + [anything, relationship.sender]
-  recipients = groups.of_recipient + [anything, relationship.recipient]
-  [anything, relationship.network].any(network => senders.any(sender => {
-    recipients.any(
-      recipient => @has_live_exemption(Scope { network, sender, recipient }, at, policy)
-    )
-  }))
-}
-
-fn State.has_live_exemption(self, scope: Scope, at: Moment, policy: Policy) -> Bool {
-  @exemptions.get(scope) is some(exemption) and exemption.is_live(at, policy)
-}
-
 // Decides on a delivery attempt that was made at `at`, and remembers what it has to. Returns none
 // if the request is stale.
 pub fn State.attempt(
@@ -261,36 +135,6 @@ pub fn State.attempt(
   if verdict.is_deferral() and @is_exempt(relationship, groups, at, policy) { return :exempt }
   if verdict.new_record(saved, at, policy) is some(record) { @records.put(relationship, record) }
   verdict
-}
-
-// Takes a request for an exemption that was made at `at`, and returns the end of the one that
-// decides. Returns none if the request is stale.
-pub fn State.exempt(
-  edit self,
-  scope: Scope,
-  at: Moment,
-  length: Duration,
-  now: Moment,
-  policy: Policy,
-) -> Moment? {
-  claim (result is not none) == policy.is_fresh(at, now)
-  claim @exemptions.differs_only_at(old @exemptions, scope)
-
-  spec before = (old @exemptions).row(scope)
-
-  // The end that's given is that of the one that's saved.
-  claim if result is some(end) {
-    decided = exemptions.deciding(before, Exemption(at, length, policy), policy)
-    @exemptions.row(scope) == decided and end == decided.end(policy)
-  } else {
-    @exemptions.row(scope) == before
-  }
-
-  if not policy.is_fresh(at, now) { return none }
-  saved = @exemptions.get(scope)
-  deciding = exemptions.deciding(saved, Exemption(at, length, policy), policy)
-  if saved != deciding { @exemptions.put(scope, deciding) }
-  deciding.end(policy)
 }
 
 // Removes up to `limit` expired records, retries and exemptions, and returns how many. Each
