@@ -138,8 +138,9 @@ pub fn State.attempt(
   verdict
 }
 
-// A batch that counts a record has removed one, so repeating it can't go on forever with no effect.
-spec fn State.has_lost_a_record(self, before: State) -> Bool {
+// Whether a record or an exemption is gone. A batch that counts one has removed one, so repeating
+// it can't go on forever with no effect.
+spec fn State.has_lost_a_row(self, before: State) -> Bool {
   (any key: Relationship {
     before.records.row(key) is not none and @records.row(key) is none
   })
@@ -148,9 +149,9 @@ spec fn State.has_lost_a_record(self, before: State) -> Bool {
     }
 }
 
-fn State.remove(edit self, relationships: [Relationship]) -> Size {
+fn State.remove_records(edit self, relationships: [Relationship]) -> Size {
   claim if relationships.first() is some(key) and (old @records).row(key) is not none {
-    @has_lost_a_record(old self)
+    @has_lost_a_row(old self)
   }
 
   claim result == relationships.size
@@ -164,7 +165,7 @@ fn State.remove(edit self, relationships: [Relationship]) -> Size {
 
 fn State.remove_exemptions(edit self, scopes: [Scope]) -> Size {
   claim if scopes.first() is some(scope) and (old @exemptions).row(scope) is not none {
-    @has_lost_a_record(old self)
+    @has_lost_a_row(old self)
   }
 
   claim result == scopes.size

@@ -22,12 +22,12 @@ pub fn State.remove_person(edit self, person: Person, limit: Size) -> Int {
     }
   }
 
-  claim if result > 0 { @has_lost_a_record(old self) }
+  claim if result > 0 { @has_lost_a_row(old self) }
 
   received = @records.all_with_key(it => it.recipients, person.as_recipient)
-  var removed: Int = @remove(received.limit(limit).keys())
+  var removed: Int = @remove_records(received.limit(limit).keys())
   sent = @records.all_with_key(it => it.senders, person.as_sender)
-  removed += @remove(sent.limit(limit - removed).keys())
+  removed += @remove_records(sent.limit(limit - removed).keys())
 
   as_recipient = @exemptions.all_with_key(it => it.recipients, person.as_recipient)
   removed += @remove_exemptions(as_recipient.limit(limit - removed).keys())

@@ -8,11 +8,11 @@ pub fn State.remove_expired(edit self, now: Moment, policy: Policy, limit: Size)
   // Only overdue records and retries are removed, and none of those is left after a short batch.
   claim every key: Relationship {
     @records.row(key) == (old @records).row(key)
-      or (@records.row(key) is none and (old self).is_overdue(key, now, policy))
+      or (@records.row(key) is none and (old self).has_overdue_record(key, now, policy))
       or (@has_lost_retry(key, old self) and (old self).has_overdue_retry(key, now, policy))
   }
 
-  claim result >= limit or every key: Relationship { not @is_overdue(key, now, policy) }
+  claim result >= limit or every key: Relationship { not @has_overdue_record(key, now, policy) }
   claim result >= limit or every key: Relationship { not @has_overdue_retry(key, now, policy) }
 
   // The same goes for exemptions.
@@ -20,11 +20,11 @@ pub fn State.remove_expired(edit self, now: Moment, policy: Policy, limit: Size)
   claim result >= limit or every scope: Scope { not @has_overdue_exemption(scope, now, policy) }
 
   claim if result > 0 {
-    @has_lost_a_record(old self) or any key: Relationship { @has_lost_retry(key, old self) }
+    @has_lost_a_row(old self) or any key: Relationship { @has_lost_retry(key, old self) }
   }
 
-  var removed: Int = @remove(@find_overdue_waits(now, policy, limit))
-  removed += @remove(@find_overdue_known(now, policy, limit - removed))
+  var removed: Int = @remove_records(@find_overdue_waits(now, policy, limit))
+  removed += @remove_records(@find_overdue_known(now, policy, limit - removed))
   removed += @remove_overdue_retries(now, policy, limit - removed)
   removed + @remove_overdue_exemptions(now, policy, limit - removed)
 }
@@ -54,7 +54,7 @@ spec fn State.lists_overdue(
   limit: Int,
 ) -> Bool {
   keys.size <= limit
-    and (every key in keys { @is_overdue(key, now, policy) })
+    and (every key in keys { @has_overdue_record(key, now, policy) })
     and (keys.size == limit or every key: Relationship {
       if @records.row(key) is some(record)
           and record.is_overdue(now, policy)
@@ -64,7 +64,7 @@ spec fn State.lists_overdue(
     })
 }
 
-spec fn State.is_overdue(self, key: Relationship, now: Moment, policy: Policy) -> Bool {
+spec fn State.has_overdue_record(self, key: Relationship, now: Moment, policy: Policy) -> Bool {
   @records.row(key) is some(record) and record.is_overdue(now, policy)
 }
 
@@ -152,13 +152,13 @@ fn State.find_lapsed(self, lapse: Lapse, cutoff: Moment, limit: Size) -> List<Sc
 fn State.remove_overdue_exemptions(edit self, now: Moment, policy: Policy, limit: Size) -> Int {
   claim @has_only_lost_overdue_exemptions(old self, now, policy)
   claim result >= limit or every scope: Scope { not @has_overdue_exemption(scope, now, policy) }
-  claim if result > 0 { @has_lost_a_record(old self) }
+  claim if result > 0 { @has_lost_a_row(old self) }
 
   var removed = 0
   for done, lapse in Lapse.all {
     // Every lapse makes an exemption overdue, and each overdue one has at least one of them.
     invariant @has_only_lost_overdue_exemptions(old self, now, policy)
-    invariant if removed > 0 { @has_lost_a_record(old self) }
+    invariant if removed > 0 { @has_lost_a_row(old self) }
     invariant removed >= limit or every earlier in Lapse.all[..done] {
       every scope: Scope { not @has_lapsed(scope, earlier, earlier.cutoff(now, policy)) }
     }
