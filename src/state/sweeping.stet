@@ -23,45 +23,41 @@ pub fn State.remove_expired(edit self, now: Moment, policy: Policy, limit: Size)
     @has_lost_a_row(old self) or any key: Relationship { @has_lost_retry(key, old self) }
   }
 
-  var removed: Int = @remove_records(@find_overdue_waits(now, policy, limit))
-  removed += @remove_records(@find_overdue_known(now, policy, limit - removed))
+  var removed: Int = @remove_records(@find_overdue_records(:waiting, now, policy, limit))
+  removed += @remove_records(@find_overdue_records(:known, now, policy, limit - removed))
   removed += @remove_overdue_retries(now, policy, limit - removed)
   removed + @remove_overdue_exemptions(now, policy, limit - removed)
 }
 
-fn State.find_overdue_waits(self, now: Moment, policy: Policy, limit: Size) -> List<Relationship> {
-  claim @lists_overdue(result, is_waiting: true, now, policy, limit)
+// Each kind of record has its own lifetime, and so its own index of dates.
+type RecordKind = waiting | known
 
-  span = policy.retry_window + policy.tolerance
-  too_old = @records.all_by(it => it.waiting).through(now - span).limit(limit).keys()
-  too_old + @records.all_by(it => it.waiting).from(now + span).limit(limit - too_old.size).keys()
-}
-
-fn State.find_overdue_known(self, now: Moment, policy: Policy, limit: Size) -> List<Relationship> {
-  claim @lists_overdue(result, is_waiting: false, now, policy, limit)
-
-  span = policy.retention + policy.tolerance
-  too_old = @records.all_by(it => it.known).through(now - span).limit(limit).keys()
-  too_old + @records.all_by(it => it.known).from(now + span).limit(limit - too_old.size).keys()
-}
-
-spec fn State.lists_overdue(
+// Finds records that are too old, and then those that are dated too far ahead.
+fn State.find_overdue_records(
   self,
-  keys: [Relationship],
-  is_waiting: Bool,
+  kind: RecordKind,
   now: Moment,
   policy: Policy,
-  limit: Int,
-) -> Bool {
-  keys.size <= limit
-    and (every key in keys { @has_overdue_record(key, now, policy) })
-    and (keys.size == limit or every key: Relationship {
-      if @records.row(key) is some(record)
-          and record.is_overdue(now, policy)
-          and (record.stage is :waiting) == is_waiting {
-        keys.has(key)
-      }
-    })
+  limit: Size,
+) -> List<Relationship> {
+  claim result.size <= limit
+  claim every key in result { @has_overdue_record(key, now, policy) }
+  claim result.size == limit or every key: Relationship {
+    if @records.row(key) is some(record)
+        and record.is_overdue(now, policy)
+        and (record.stage is :waiting) == (kind is :waiting) {
+      result.has(key)
+    }
+  }
+
+  (by_date, lifetime) = match kind {
+    :waiting => (@records.all_by(it => it.waiting), policy.retry_window)
+    :known => (@records.all_by(it => it.known), policy.retention)
+  }
+
+  span = lifetime + policy.tolerance
+  too_old = by_date.through(now - span).limit(limit).keys()
+  too_old + by_date.from(now + span).limit(limit - too_old.size).keys()
 }
 
 spec fn State.has_overdue_record(self, key: Relationship, now: Moment, policy: Policy) -> Bool {
