@@ -34,14 +34,8 @@ fn State.is_trusted(self, network: Pseudonym, at: Moment, policy: Policy) -> Boo
   spec retries = @retries_of(network, at, policy)
   claim if policy.trust_after <= 20 { result == (retries.size >= policy.trust_after) }
 
-  // The index of retries can't tell if a record has been renewed by clocks that were far ahead.
-  if policy.trust_after > max_walked_retries
-      and @records.all_by(it => it.known).from(at + policy.retention).count() == 0 {
-    remembered = @records
-      .all_by(it => it.retries)
-      .after((short_id(network), at - policy.retention))
-      .before((short_id(network), at + policy.retention))
-    return remembered.count() >= policy.trust_after
+  if policy.trust_after > max_walked_retries and @can_count_retries(at, policy) {
+    return @count_retries(network, at, policy) >= policy.trust_after
   }
 
   found = @find_retries(network, at, policy)
@@ -53,7 +47,24 @@ fn State.is_trusted(self, network: Pseudonym, at: Moment, policy: Policy) -> Boo
   found.size == policy.trust_after
 }
 
-// Stops as soon as it has enough for the network to be trusted.
+// A record that was renewed by clocks that were far ahead doesn't count, though its retry may be
+// recent. Only a walk can see that, since a count doesn't read the records. The index of dates
+// isn't divided by network, so while any network has a known record that far ahead, every network's
+// retries are walked.
+fn State.can_count_retries(self, at: Moment, policy: Policy) -> Bool {
+  @records.all_by(it => it.known).from(at + policy.retention).count() == 0
+}
+
+// Counts in the index alone, which is quick however many there are.
+fn State.count_retries(self, network: Pseudonym, at: Moment, policy: Policy) -> Int {
+  @records
+    .all_by(it => it.retries)
+    .after((short_id(network), at - policy.retention))
+    .before((short_id(network), at + policy.retention))
+    .count()
+}
+
+// Walks through the records, and stops as soon as it has enough for the network to be trusted.
 fn State.find_retries(self, network: Pseudonym, at: Moment, policy: Policy) -> Set<Relationship> {
   claim result.size <= policy.trust_after
   claim every key in result { @vouches(key, network, at, policy) }
