@@ -94,6 +94,27 @@ spec fn is_recipient_hash(pseudonym: Pseudonym, address: Str) -> Bool {
   Pseudonymizer.of_address(address: addresses.mailbox(address)) returned pseudonym
 }
 
+// Saves a change to one row, and returns its result. While memory is full, this fails and saves
+// nothing if the row would change. It can't simply refuse first, since a request that changes
+// nothing, such as an early retry or exempt mail, still has to get its usual answer, and only
+// carrying it out shows whether it's one of those.
+fn save<Row: Equal + Copy + Owned, T: Copy + Owned>(
+  row: pure fn(State) -> Row uses nothing,
+  change: pure fn(edit State, Moment) -> T uses nothing,
+) -> T {
+  has_room = memory.has_room_to_save()
+
+  // A shutdown waits for this, so that it isn't taken for a failure of the disk.
+  tasks.uncanceled(save_time_limit, () => {
+    database.change(rules.no_caller(), (state, tx) => {
+      before = row(state)
+      outcome = change(edit state, tx.now)
+      if not has_room and row(state) != before { fail memory.full() }
+      outcome
+    })
+  })
+}
+
 fn Service.check_attempt(self, attempt: Attempt, at: Moment) -> Reply {
   // The record is this attempt's, and it's judged at the request's time, by the server's policy.
   claim before State.attempt(_, relationship, _, judged_at, _, policy) {
@@ -130,17 +151,10 @@ fn Service.check_attempt(self, attempt: Attempt, at: Moment) -> Reply {
     of_recipient: @domains_of(recipient) + [@pseudonyms.of_name(patterns.name_of(recipient))],
   }
 
-  may_save = memory.has_room_to_save()
-
-  // A shutdown waits for this, so that it isn't taken for a failure of the disk.
-  verdict = tasks.uncanceled(save_time_limit, () => {
-    database.change(rules.no_caller(), (state, tx) => {
-      before = state.record_of(relationship)
-      judged = state.attempt(relationship, groups, at, tx.now, @policy)
-      if not may_save and state.record_of(relationship) != before { fail memory.full() }
-      judged
-    })
-  }) catch e {
+  verdict = save(
+    row: state => state.record_of(relationship),
+    change: (state, now) => state.attempt(relationship, groups, at, now, @policy),
+  ) catch e {
     // To defer a sender who can't be remembered would defer each of its retries too.
     Log.line("can't save a verdict, so the mail is accepted: {e}")
     return :accepted_unsaved
@@ -188,15 +202,10 @@ fn Service.exempt(self, selection: Selection, length: Duration, at: Moment) -> R
     recipient: @pseudonym_of(selection.recipient),
   }
 
-  may_save = memory.has_room_to_save()
-  end = tasks.uncanceled(save_time_limit, () => {
-    database.change(rules.no_caller(), (state, tx) => {
-      before = state.exemption_of(scope)
-      decided = state.exempt(scope, at, length, tx.now, @policy)
-      if not may_save and state.exemption_of(scope) != before { fail memory.full() }
-      decided
-    })
-  }) catch e {
+  end = save(
+    row: state => state.exemption_of(scope),
+    change: (state, now) => state.exempt(scope, at, length, now, @policy),
+  ) catch e {
     Log.line("can't save an exemption: {e}")
     return :not_exempted
   }
