@@ -25,6 +25,12 @@ pub data Service {
   pseudonyms: Pseudonymizer,
 }
 
+spec fn Service.was_verified(self, datagram: [u8]) -> Bool {
+  any protocol.open_envelope(_) returned some(envelope) {
+    envelope.is_verified(datagram, @request_key)
+  }
+}
+
 spec fn Service.was_signed(self, datagram: [u8], request: Request) -> Bool {
   any protocol.open_envelope(_) returned some(envelope) {
     envelope.is_verified(datagram, @request_key) and envelope.request() == request
@@ -34,10 +40,11 @@ spec fn Service.was_signed(self, datagram: [u8], request: Request) -> Bool {
 // Returns the reply to a datagram, or none if it isn't signed. Its sender's address may be forged,
 // so a reply could be used to flood someone else.
 pub fn Service.respond(self, datagram: [u8]) -> Text? {
+  // **The signature** is checked before anything is saved, and before any reply.
   claim before saved_state.Database.change(_, _, _) { keys.verify returned some(_) }
-  claim if succeeds and result is not none { keys.verify returned some(_) }
+  claim if succeeds and result is not none { @was_verified(datagram) }
 
-  // What's carried out is just what was signed with the provider's key, including its time.
+  // **What's carried out** is just what was signed with the provider's key, including its time.
   claim before Service.check_attempt(_, attempt, at) {
     @was_signed(datagram, Request { at, command: :check(attempt) })
   }
@@ -50,27 +57,19 @@ pub fn Service.respond(self, datagram: [u8]) -> Text? {
     @was_signed(datagram, Request { at, command: :erase(address) })
   }
 
-  // Everyone's bounces have the empty sender, so no erasure may count as that.
-  claim before Service.erase(_, address, _) { addresses.sender(address) != addresses.sender("") }
-
-  // A request that's called malformed removes nothing.
-  claim before Reply.to_datagram(worded, _) {
-    if worded is :malformed { Service.erase never called }
-  }
-
-  claim if succeeds and result is not none {
-    any protocol.open_envelope(_) returned some(envelope) {
-      envelope.is_verified(datagram, @request_key)
-    }
-  }
-
-  // The reply words what came of the request, and only one that can't be read is called malformed.
+  // **The reply** words what came of the request, and only one that can't be read is malformed.
   claim if succeeds and result is some(text) { Reply.to_datagram returned text }
   claim before Reply.to_datagram(worded, _) {
     Service.check_attempt returned worded
       or Service.exempt returned worded
       or Service.erase returned worded
       or (worded is :malformed and Envelope.request returned none)
+  }
+
+  // **No erasure** is for the empty sender, which everyone's bounces have, or is called malformed.
+  claim before Service.erase(_, address, _) { addresses.sender(address) != addresses.sender("") }
+  claim before Reply.to_datagram(worded, _) {
+    if worded is :malformed { Service.erase never called }
   }
 
   envelope = try protocol.open_envelope(datagram, @request_key)
