@@ -4,8 +4,8 @@
 // datagram arrives. A copy has the same time as its original, so it can't pass for a later retry.
 import ./policy { Policy }
 
-// A sender is known once its record has passed or been renewed. A renewed record keeps the time of
-// its successful retry, if it had one, since its network's trust goes by that and not by its mail.
+// A renewed record keeps the time of its successful retry, if it had one, since its network's trust
+// goes by that and not by its mail.
 pub type Stage = waiting | passed | renewed(retried_at: Moment?)
 
 // All that's remembered of a relationship. `since` is the time of the first attempt while it's
@@ -26,6 +26,14 @@ pub fn Stage.lifetime(self, policy: Policy) -> Duration {
     :waiting => policy.retry_window
     :passed | :renewed(_) => policy.retention
   }
+}
+
+// Whether the sender's wait is over, so that its mail is accepted for as long as this is live.
+pub fn Record.is_known(self) -> Bool {
+  // Other claims call this too, so it has one of its own.
+  claim result == (@stage is not :waiting)
+
+  @stage is :passed | :renewed(_)
 }
 
 pub fn Record.retried_at(self) -> Moment? {
@@ -83,7 +91,7 @@ pub fn judge(record: Record?, is_trusted: Bool, at: Moment, policy: Policy) -> V
   claim if not is_trusted and result.wait() is none {
     record is some(found)
       and at - found.since < policy.retention
-      and (found.stage is not :waiting or policy.delay <= at - found.since < policy.retry_window)
+      and (found.is_known() or policy.delay <= at - found.since < policy.retry_window)
   }
 
   // **Exemptions** are left to the caller, which only looks for one if the mail would wait.
@@ -108,7 +116,7 @@ pub fn judge(record: Record?, is_trusted: Bool, at: Moment, policy: Policy) -> V
   // **A renewal** needs a record that hasn't expired, and neither adds a retry nor moves one.
   claim if result is :known | :trusted {
     if record is some(found) and found.is_live(at, policy) {
-      after is some(kept) and kept.stage is not :waiting and kept.retried_at() == found.retried_at()
+      after is some(kept) and kept.is_known() and kept.retried_at() == found.retried_at()
     } else {
       after == record
     }
@@ -129,13 +137,13 @@ pub fn judge(record: Record?, is_trusted: Bool, at: Moment, policy: Policy) -> V
 
   // **A known sender** is accepted for the whole retention, which then runs from its latest mail.
   claim if record is some(found)
-      and found.stage is not :waiting
+      and found.is_known()
       and -policy.retention < at - found.since < policy.retention {
     result is :known and after?.since == max(at, found.since)
   }
 
   if record is some(found) and found.is_live(at, policy) {
-    if found.stage is not :waiting { return :known }
+    if found.is_known() { return :known }
     waited = at - found.since
     if waited >= policy.delay { return :proper_retry }
     if not is_trusted { return :early_retry(policy.delay - waited) }

@@ -134,13 +134,13 @@ pub fn sender_is_known_while_it_writes(
   require policy.retention <= 24h * 365 * 1_000
   claim result
 
-  Record { stage, since } = state.records.get(relationship) else return true
-  if stage is :waiting or since > began_at + policy.tolerance { return true }
-  var clock = began_at, latest = since
+  initial = state.records.get(relationship) else return true
+  if not initial.is_known() or initial.since > began_at + policy.tolerance { return true }
+  var clock = began_at, latest = initial.since
   for change in changes {
     invariant clock >= began_at and latest - clock <= policy.tolerance
     invariant match state.records.row(relationship) {
-      some(record) => record.stage is not :waiting and record.since == latest
+      some(record) => record.is_known() and record.since == latest
       none => clock - latest >= policy.retention + policy.tolerance
     }
 
