@@ -129,7 +129,7 @@ Data from before exemptions still opens, but an earlier version won't open it ag
 
 ## What's proved
 These limits apply throughout:
-- The proofs take the libraries on trust: the store's tables, indexes and saving, and the HMAC. They're about calls that don't panic, times within 5,000 years of 1970, and a retention of up to 1,000 years.
+- The proofs take the libraries on trust: the store's tables, indexes and saving, and the HMAC. They're about calls that don't panic, times within 5,000 years of 1970, and a retention of up to 5,000 years.
 - Which spellings are one address, and which clients are one network, is only tested.
 - A rule about a series of requests assumes that their changes are saved, the policy stays the same, and the clock isn't set back. Restarts are only tested.
 - "Can't be saved" includes the server's own finding that memory is too full. When it finds that is only tested.

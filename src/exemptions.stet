@@ -2,6 +2,7 @@
 //
 // Like an attempt, a request is dated by the time in it, and never by when its datagram arrives.
 import ./policy { Policy }
+import ./proofs/bounds
 
 // All that's remembered of the request that decides. A withdrawal has a length of 0.
 pub data Exemption { since: Moment, length: Duration }
@@ -63,8 +64,7 @@ pub proof fn overdue_exemption_is_not_needed(
   now: Moment,
   policy: Policy,
 ) {
-  // Moments stop at 18,000 years from 1970.
-  require (now - Moment.epoch()).abs() <= 24h * 365 * 10_000, exemption.length >= 0s
+  require (now - Moment.epoch()).abs() <= bounds.for_one_row, exemption.length >= 0s
   require exemption.is_overdue(now, policy), policy.is_fresh(requested.since, now)
 
   claim not exemption.is_live(requested.since, policy)

@@ -3,6 +3,7 @@
 // An attempt is judged by the time that the mail server put in its request, and never by when the
 // datagram arrives. A copy has the same time as its original, so it can't pass for a later retry.
 import ./policy { Policy }
+import ./proofs/bounds
 
 // A renewed record keeps the time of its successful retry, if it had one, since its network's trust
 // goes by that and not by its mail.
@@ -191,8 +192,8 @@ pub proof fn waiting_as_told_works(
   retry_at: Moment,
   policy: Policy,
 ) {
-  // Durations stop at 36,000 years, and a wait may be nearly twice the window.
-  require policy.retry_window <= 24h * 365 * 10_000
+  // A wait may be nearly twice the window.
+  require policy.retry_window <= bounds.for_one_row
   require judge(record, false, at, policy).wait() == retry_at - at
 
   claim judge(
@@ -211,8 +212,7 @@ pub proof fn overdue_record_is_not_needed(
   now: Moment,
   policy: Policy,
 ) {
-  // Moments stop at 18,000 years from 1970.
-  require (record.since - Moment.epoch()).abs() <= 24h * 365 * 10_000
+  require (record.since - Moment.epoch()).abs() <= bounds.for_one_row
   require record.is_overdue(now, policy), policy.is_fresh(at, now)
 
   claim judge(record, is_trusted, at, policy) == judge(none, is_trusted, at, policy)
@@ -229,9 +229,8 @@ pub proof fn overdue_retry_is_not_needed(
   now: Moment,
   policy: Policy,
 ) {
-  // Moments stop at 18,000 years from 1970.
   require record.retried_at() is some(retry)
-    and (retry - Moment.epoch()).abs() <= 24h * 365 * 10_000
+    and (retry - Moment.epoch()).abs() <= bounds.for_one_row
   require record.has_overdue_retry(now, policy), policy.is_fresh(at, now)
 
   claim judge(record, is_trusted, at, policy)

@@ -7,6 +7,7 @@ import server/store
 import ./exemptions { Exemption }
 import ./greylist { Record, Verdict }
 import ./policy { Policy }
+import ./proofs/bounds
 import ./pseudonyms { Pseudonym, anything }
 
 pub data Relationship { network: Pseudonym, sender: Pseudonym, recipient: Pseudonym }

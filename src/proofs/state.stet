@@ -74,8 +74,8 @@ pub fn proper_retry_is_accepted(
   retry_arrives_at: Moment,
   policy: Policy,
 ) -> Bool {
-  // Moments stop at 18,000 years from 1970.
-  require (at - Moment.epoch()).abs() <= 24h * 365 * 5_000, policy.retry_window <= 24h * 365 * 5_000
+  require (at - Moment.epoch()).abs() <= bounds.for_history,
+    policy.retry_window <= bounds.for_history
   require policy.delay <= retry_at - at < policy.retry_window
   require policy.is_fresh(retry_at, retry_arrives_at)
   claim result
@@ -129,9 +129,8 @@ pub fn sender_is_known_while_it_writes(
   changes: [Change],
   policy: Policy,
 ) -> Bool {
-  // Moments stop at 18,000 years from 1970.
-  require (began_at - Moment.epoch()).abs() <= 24h * 365 * 5_000
-  require policy.retention <= 24h * 365 * 1_000
+  require (began_at - Moment.epoch()).abs() <= bounds.for_history
+  require policy.retention <= bounds.for_history
   claim result
 
   initial = state.records.get(relationship) else return true
@@ -145,7 +144,7 @@ pub fn sender_is_known_while_it_writes(
     }
 
     if change is :attempt(_, _, _, now) | :sweep(now, _) {
-      if not (clock <= now <= Moment.epoch() + 24h * 365 * 5_000) { return true }
+      if not (clock <= now <= Moment.epoch() + bounds.for_history) { return true }
       clock = now
     }
 
@@ -184,10 +183,9 @@ pub fn latest_request_decides(
   attempt_arrives_at: Moment,
   policy: Policy,
 ) -> Bool {
-  // Moments stop at 18,000 years from 1970.
-  require (began_at - Moment.epoch()).abs() <= 24h * 365 * 5_000
-  require (attempt_arrives_at - Moment.epoch()).abs() <= 24h * 365 * 5_000
-  require policy.retention <= 24h * 365 * 1_000
+  require (began_at - Moment.epoch()).abs() <= bounds.for_history
+  require (attempt_arrives_at - Moment.epoch()).abs() <= bounds.for_history
+  require policy.retention <= bounds.for_history
   require began_at <= attempt_arrives_at, policy.is_fresh(attempt_at, attempt_arrives_at)
   require not state.exemptions.has(scope)
   claim result
