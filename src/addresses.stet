@@ -52,28 +52,6 @@ pub fn sender(text: Str) -> Text {
 
 pub fn is_empty_sender(text: Str) -> Bool { sender(text) == sender("") }
 
-// Whether it has more than one @ outside double quotes and any source route. A quote that's never
-// closed hides nothing.
-pub fn is_list(text: Str) -> Bool {
-  var rest = bare(text), at_signs = 0
-  while rest.cut('"') is (before, some(quoted)) and after_closing_quote(quoted) is some(after) {
-    at_signs += before.count("@")
-    rest = after
-  }
-
-  at_signs + rest.count("@") > 1
-}
-
-fn after_closing_quote(text: Str) -> Str? {
-  var is_escaped = false
-  for i, byte in text.bytes {
-    if byte == '"' and not is_escaped { return text[i + 1..] }
-    is_escaped = byte == '\\' and not is_escaped
-  }
-
-  none
-}
-
 // The rule in NOTES.md, written out so that it doesn't share the code's words or its size of an id.
 spec fn Address.may_have_ids(self) -> Bool {
   (@domain.cut('.').0 is "bounce" | "bounces" | "return")

@@ -4,6 +4,7 @@ import addr
 import codec
 import keys
 import ./addresses
+import ./erasable
 import ./greylist { Verdict }
 import ./patterns { Pattern }
 
@@ -65,7 +66,8 @@ pub fn Envelope.request(self) -> Request? {
 fn parse_command(bytes: [u8]) -> Command? {
   claim if result is some(:erase(address)) { not addresses.is_empty_sender(address) }
 
-  // Strangers choose the addresses, so one that isn't UTF-8 still gets a verdict.
+  // Strangers choose the addresses, so one that isn't UTF-8 still gets a verdict. Only an erasure
+  // goes by the bytes that were sent.
   text = bytes.utf8_lossy()
   match text.split('\t').list() {
     ["CHECK", client, sender, recipient] if not addresses.bare(recipient).is_empty() =>
@@ -74,14 +76,9 @@ fn parse_command(bytes: [u8]) -> Command? {
       try parse_selection(client, sender, recipient),
       Duration.from_seconds(try seconds.parse_digits(10)),
     )
-    ["ERASE", address] if bytes.utf8() is not none and is_erasable(address) => :erase(address)
+    ["ERASE", _] => :erase(try erasable.parse_address(try bytes.cut('\t').1))
     else => none
   }
-}
-
-// To erase a list would remove nobody's records, and the empty sender's are everyone's bounces.
-fn is_erasable(address: Str) -> Bool {
-  not addresses.is_list(address) and not addresses.is_empty_sender(address)
 }
 
 fn parse_selection(client: Str, sender: Str, recipient: Str) -> Selection? {
