@@ -1,4 +1,4 @@
-import ./surroundings { Route, Surrounding, routed, surrounded, white_space }
+import ./surroundings { Route, Surrounding, routed, surrounded, padding }
 
 test "every spelling of a mailbox is the same mailbox, and the same sender" {
   spelling = each(
@@ -181,10 +181,10 @@ test "no wrappings, in any order, make any mailbox another" (
   var wrapped = plain
   for wrapping in wrappings { wrapped = wrapping.around(wrapped) }
 
-  // A name only keeps the white space or the route that it begins with while it's wrapped.
-  has_space = white_space.any(it => plain.local.starts_with("{it}"))
+  // A name only keeps the padding or the route that it begins with while it's wrapped.
+  has_padding = padding.any(it => plain.local.starts_with("{it}"))
   has_route = plain.local.starts_with("@") and plain.local.cut(':').1 is some(rest) and rest != ""
-  keeps_start = not wrappings.is_empty() and (has_space or has_route)
+  keeps_start = not wrappings.is_empty() and (has_padding or has_route)
   simplest = if keeps_start { Wrapping.quotes.around(plain) } else { plain }
   expect mailbox(wrapped.text()) == mailbox(simplest.text())
   expect sender(wrapped.text()) == sender(simplest.text())
@@ -231,9 +231,9 @@ test "a source route ends at the first colon" {
 test "a character beside an address is only ignored if it's white space or a byte order mark" {
   for code in 0..=0xffff {
     char = Char.of(u32(code)) else continue
-    is_space = white_space.has(char)
-    expect (mailbox("{char}ann@example.ch") == "ann@example.ch") == is_space
-    expect (mailbox("ann@example.ch{char}") == "ann@example.ch") == (is_space or char == '.')
+    is_padding = padding.has(char)
+    expect (mailbox("{char}ann@example.ch") == "ann@example.ch") == is_padding
+    expect (mailbox("ann@example.ch{char}") == "ann@example.ch") == (is_padding or char == '.')
   }
 }
 

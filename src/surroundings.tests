@@ -2,12 +2,12 @@
 
 // Unicode's White_Space and the byte order mark, written out so that the tests don't share the
 // code's list.
-pub const white_space: List<Char> = (
+pub const padding: List<Char> = (
   "\t\n\u{b}\u{c}\r \u{85}\u{a0}\u{1680}\u{2000}\u{2001}\u{2002}\u{2003}\u{2004}\u{2005}\u{2006}"
     + "\u{2007}\u{2008}\u{2009}\u{200a}\u{2028}\u{2029}\u{202f}\u{205f}\u{3000}\u{feff}"
 ).char_list()
 
-pub type Surrounding = brackets | space_before(u8) | space_after(u8)
+pub type Surrounding = brackets | padding_before(u8) | padding_after(u8)
 
 // The first of the surroundings is the innermost.
 pub fn surrounded(address: Str, surroundings: [Surrounding]) -> Text {
@@ -15,8 +15,8 @@ pub fn surrounded(address: Str, surroundings: [Surrounding]) -> Text {
   for surrounding in surroundings {
     text = match surrounding {
       :brackets => "<{text}>"
-      :space_before(choice) => "{white_space[choice % white_space.size]}{text}"
-      :space_after(choice) => "{text}{white_space[choice % white_space.size]}"
+      :padding_before(choice) => "{padding[choice % padding.size]}{text}"
+      :padding_after(choice) => "{text}{padding[choice % padding.size]}"
     }
   }
 
