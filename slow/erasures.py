@@ -4,14 +4,13 @@ of the files takes a while, so this needs a few minutes. To run it:
 
     stet build && PROGRAM=$PWD/tmp/main PORT=10023 slow/erasures.py
 """
-import contextlib
 import pathlib
 import sys
-import tempfile
 import time
 
 sys.path.append(str(pathlib.Path(__file__).resolve().parent.parent / "test"))
-from harness import PORT, client, expect, running_server, sign
+from commands import attempt, erasure
+from harness import PORT, client, expect, fresh_data, running_server, sign
 
 RECORDS = 1_000_000
 BURST = 200
@@ -22,31 +21,31 @@ def attempts():
     """Most recipients have one record, but the last few have 10,000 each."""
     for i in range(RECORDS):
         is_busy = i >= RECORDS - TRIES * 10_000
-        recipient = b"busy%d" % (i % TRIES) if is_busy else b"user%d" % i
-        yield b"CHECK\t192.0.2.1\tsender%d@far.test\t%s@example.ch" % (i, recipient)
+        name = b"busy%d" % (i % TRIES) if is_busy else b"user%d" % i
+        yield attempt(sender=b"sender%d@far.test" % i, recipient=b"%s@example.ch" % name)
 
 
 def different_people(turn):
-    return [sign(b"ERASE\tuser%d@example.ch" % (turn * BURST + i)) for i in range(BURST)]
+    return [sign(erasure(b"user%d@example.ch" % (turn * BURST + i))) for i in range(BURST)]
 
 
 def different_senders(turn):
-    return [sign(b"ERASE\tsender%d@far.test" % (100_000 + turn * BURST + i)) for i in range(BURST)]
+    return [sign(erasure(b"sender%d@far.test" % (100_000 + turn * BURST + i))) for i in range(BURST)]
 
 
 def copies_of_one(turn):
-    return [sign(b"ERASE\tuser%d@example.ch" % (200_000 + turn))] * BURST
+    return [sign(erasure(b"user%d@example.ch" % (200_000 + turn)))] * BURST
 
 
 def one_busy_person(turn):
-    return [sign(b"ERASE\tbusy%d@example.ch" % turn)]
+    return [sign(erasure(b"busy%d@example.ch" % turn))]
 
 
 def share_of_wait(erasures):
     """Sends the erasures and then an attempt. Returns how long the verdict took, as a share of how
     long they all did, which doesn't depend on the machine's speed."""
-    attempt = sign(b"CHECK\t192.0.2.1\tnew@far.test\turs%d@example.ch" % time.time_ns())
-    datagrams = [*erasures, attempt]
+    mail = attempt(sender=b"new@far.test", recipient=b"urs%d@example.ch" % time.time_ns())
+    datagrams = [*erasures, sign(mail)]
     client.settimeout(60)
     began, times = time.monotonic(), {b"ERASED": [], b"DEFER": []}
     for datagram in datagrams:
@@ -59,7 +58,7 @@ def share_of_wait(erasures):
     return times[b"DEFER"][0] / times[b"ERASED"][-1]
 
 
-with tempfile.TemporaryDirectory() as folder, contextlib.chdir(folder), running_server():
+with fresh_data(), running_server():
     expect("first attempts", attempts(), {"DEFER": RECORDS})
     held_up = {}
     for burst in [different_people, different_senders, copies_of_one, one_busy_person]:

@@ -11,12 +11,12 @@ import os
 import pathlib
 import random
 import sys
-import tempfile
 import time
 
 sys.path.append(str(pathlib.Path(__file__).resolve().parent.parent / "test"))
+import commands
 from harness import (
-    DELAY, POLICY, expect_erasure, files_have_pseudonym, send_all, server_or_refusal)
+    DELAY, POLICY, expect_erasure, files_have_pseudonym, fresh_data, send_all, server_or_refusal)
 
 SEED = int(os.environ.get("SEED", time.time()))
 LOWEST_LIMIT = 64
@@ -33,11 +33,11 @@ def recipient(i):
 
 
 def mail(i):
-    return b"CHECK\t10.%d.%d.1\tsender%d@far.test\t%s" % (i >> 8 & 255, i & 255, i, recipient(i))
+    return commands.numbered_attempt(i, recipient(i))
 
 
 def exemption(i):
-    return b"EXEMPT\t*\t@bank%d.test\t%s\t%d" % (i, recipient(i), random.randrange(50_000, 90_000))
+    return commands.exemption(b"@bank%d.test" % i, recipient(i), random.randrange(50_000, 90_000))
 
 
 def send_round(request, count):
@@ -64,7 +64,7 @@ def expect_sweep():
         assert time.monotonic() < deadline, "the expired records weren't swept"
         time.sleep(1)
         # This has the files rewritten.
-        assert send_all([b"ERASE\tnobody@example.ch"], resend_after=60) == {"ERASED": 1}
+        assert send_all([commands.erasure(b"nobody@example.ch")], resend_after=60) == {"ERASED": 1}
 
 
 def check(request, count, rounds, saved_under, limits):
@@ -94,5 +94,5 @@ random.seed(SEED)
 kinds = [(mail, 140_000, 1), (mail, 95_000, 3), (exemption, 150_000, 1)]
 restarts = [(AMPLE_LIMIT, range(LOWEST_LIMIT, 2 * LOWEST_LIMIT)), (LOWEST_LIMIT, [LOWEST_LIMIT])]
 for (request, least, rounds), (saved_under, limits) in itertools.product(kinds, restarts):
-    with tempfile.TemporaryDirectory() as folder, contextlib.chdir(folder):
+    with fresh_data():
         check(request, least + random.randrange(10_000), rounds, saved_under, limits)

@@ -9,6 +9,8 @@ import subprocess
 import tempfile
 import time
 
+from commands import erasure
+
 PORT = int(os.environ["PORT"])
 REQUEST_KEY = os.urandom(32).hex()
 # The store escapes some bytes. With this key, the pseudonyms that are looked for have none of them.
@@ -19,6 +21,20 @@ MAX_IN_FLIGHT = 100
 MAX_RESENDS = 9
 
 client = socket.socket(socket.AF_INET, socket.SOCK_DGRAM)
+
+
+@contextlib.contextmanager
+def fresh_data():
+    """The servers that are started in this block share a data folder that's new."""
+    with tempfile.TemporaryDirectory() as folder, contextlib.chdir(folder):
+        yield
+
+
+def run_tests(*tests):
+    for test in tests:
+        print(test.__name__)
+        with fresh_data():
+            test()
 
 
 @contextlib.contextmanager
@@ -106,5 +122,5 @@ def files_have(piece):
 
 def expect_erasure(address):
     assert files_have_pseudonym(address)
-    expect("erasure", [b"ERASE\t" + address], {"ERASED": 1}, resend_after=60)
+    expect("erasure", [erasure(address)], {"ERASED": 1}, resend_after=60)
     assert not files_have_pseudonym(address)

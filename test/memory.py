@@ -1,20 +1,20 @@
 #!/usr/bin/env python3
 """Restarts the built server with a memory limit that its data fills, or doesn't fit in."""
-import shutil
 import time
 
-from harness import DELAY, expect, running_server, send_all, server_or_refusal
+from commands import attempt, erasure
+from harness import DELAY, expect, run_tests, running_server, send_all, server_or_refusal
 
 MAILS = 200_000
 
 
 def mails(numbers):
-    return (b"CHECK\t192.0.2.1\ts%d@far.test\tu%d@example.ch" % (n, n) for n in numbers)
+    return (attempt(sender=b"s%d@far.test" % n, recipient=b"u%d@example.ch" % n) for n in numbers)
 
 
 def expect_answers():
     assert send_all(mails([time.time_ns()])) in ({"DEFER": 1}, {"ACCEPT unsaved": 1})
-    expect("erasure", [b"ERASE\tu1@example.ch"], {"ERASED": 1}, resend_after=60)
+    expect("erasure", [erasure(b"u1@example.ch")], {"ERASED": 1}, resend_after=60)
 
 
 def test_lowered_limit():
@@ -41,6 +41,4 @@ def test_same_limit():
         expect_answers()
 
 
-for test in [test_lowered_limit, test_same_limit]:
-    test()
-    shutil.rmtree("data")
+run_tests(test_lowered_limit, test_same_limit)

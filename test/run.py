@@ -4,58 +4,47 @@ largest datagrams, many exemptions, file modes and full memory. SENDERS sets the
 import itertools
 import os
 import pathlib
-import shutil
 import stat
 import time
 
+from commands import attempt, erasure, exemption, many_attempts, many_exemptions
 from harness import (
-    DELAY, expect, expect_erasure, files_have, files_have_pseudonym, running_server, send_all, sign)
+    DELAY, expect, expect_erasure, files_have, files_have_pseudonym, fresh_data, run_tests,
+    running_server, send_all, sign)
 
 SENDERS = int(os.environ.get("SENDERS", 20_000))
 EXEMPTIONS = 100_000
 MAX_DATAGRAM_SIZE = 8192
 
 
-def load(count):
-    """Half of this mail is for Ann, so erasing her takes many batches."""
-    for i in range(count):
-        recipient = b"ann" if i % 2 else b"user%d" % i
-        yield b"CHECK\t10.%d.%d.1\tsender%d@far.test\t%s@example.ch" % (
-            i >> 8 & 255, i & 255, i, recipient)
+def room_left(command):
+    """Returns how many more bytes would make this command's datagram the largest allowed."""
+    return MAX_DATAGRAM_SIZE - len(sign(command))
 
 
-def exemptions(count):
-    """Half of these name Ann, and none covers the load."""
-    for i in range(count):
-        recipient = b"ann@example.ch" if i % 2 else b"*"
-        yield b"EXEMPT\t*\t@bank%d.test\t%s\t600" % (i, recipient)
+def padded_attempt(filler):
+    """Makes an attempt of the largest size, by repeating `filler` in its sender."""
+    room = room_left(attempt(sender=b"@far.test"))
+    return attempt(sender=(filler * room)[:room] + b"@far.test")
 
 
-def padded_attempt(filler, size):
-    """Makes an attempt whose datagram has `size` bytes, by repeating `filler` in its sender."""
-    attempt = b"CHECK\t192.0.2.1\t%s@far.test\turs@example.ch"
-    room = size - len(sign(attempt % b""))
-    return attempt % (filler * room)[:room]
-
-
-def surrounded_attempt(size):
+def surrounded_attempt():
     """The same, by putting brackets and spaces around its recipient."""
-    attempt = b"CHECK\t192.0.2.1\tbo@far.test\t%surs@example.ch%s"
-    pairs, spaces = divmod(size - len(sign(attempt % (b"", b""))), 3)
-    return attempt % (b"< " * pairs, b">" * pairs + b" " * spaces)
+    pairs, spaces = divmod(room_left(attempt(recipient=b"urs@example.ch")), 3)
+    return attempt(recipient=b"< " * pairs + b"urs@example.ch" + b">" * pairs + b" " * spaces)
 
 
-def routed_attempt(size):
+def routed_attempt():
     """The same, with a long domain behind many routes, each of which has to look past it."""
-    attempt = b"CHECK\t192.0.2.1\tbo@far.test\t" + b"@:" * 2000 + b"urs@"
-    return attempt + b"x" * (size - len(sign(attempt)))
+    start = b"@:" * 2000 + b"urs@"
+    return attempt(recipient=start + b"x" * room_left(attempt(recipient=start)))
 
 
 def largest_erasures():
-    room = MAX_DATAGRAM_SIZE - len(sign(b"ERASE\t"))
+    room = room_left(erasure(b""))
     for filler in [b"@:", "\ufeff".encode(), b'"@"', b'\\"', b"a@b,", b"\xfc"]:
-        yield b"ERASE\t" + filler * ((room - 5) // len(filler)) + b"eva@x"
-    yield b"ERASE\t" + b"prvs==" * (room // 6)
+        yield erasure(filler * ((room - 5) // len(filler)) + b"eva@x")
+    yield erasure(b"prvs==" * (room // 6))
 
 
 def expect_private_files():
@@ -66,22 +55,22 @@ def expect_private_files():
 
 def test_load():
     with running_server():
-        expect("first attempts", load(SENDERS), {"DEFER": SENDERS})
+        expect("first attempts", many_attempts(SENDERS), {"DEFER": SENDERS})
 
         fillers = [b"a", b"prvs==", b"srs0====", b"\xff", "\u0308\u0323".encode(), b"bounce-1-"]
-        largest = [padded_attempt(filler, MAX_DATAGRAM_SIZE) for filler in fillers]
-        largest += [surrounded_attempt(MAX_DATAGRAM_SIZE), routed_attempt(MAX_DATAGRAM_SIZE)]
+        largest = [padded_attempt(filler) for filler in fillers]
+        largest += [surrounded_attempt(), routed_attempt()]
         expect("largest datagrams", largest, {"DEFER": len(largest)})
         wait_ends = time.time() + DELAY
         expect_private_files()
 
     with running_server() as server:
         time.sleep(max(wait_ends - time.time(), 0))
-        expect("retries after a kill", load(SENDERS), {"ACCEPT retried": SENDERS})
+        expect("retries after a kill", many_attempts(SENDERS), {"ACCEPT retried": SENDERS})
         expect("largest retries", largest, {"ACCEPT retried": len(largest)})
 
         time.sleep(1)  # Only mail with a later time renews a record.
-        expect("renewals", load(SENDERS), {"ACCEPT known": SENDERS})
+        expect("renewals", many_attempts(SENDERS), {"ACCEPT known": SENDERS})
         expect("largest renewals", largest, {"ACCEPT known": len(largest)})
 
         expect("largest erasures", largest_erasures(), {"ERASED": 4, "ERROR malformed": 3},
@@ -99,29 +88,29 @@ def test_load():
 def seconds_for_verdicts(what):
     """Times the usual load, and then the longest addresses, with as many labels as fit."""
     labels = b"a." * 2010
-    longest = [b"CHECK\t192.0.2.1\tbo%d@%stest\tann@%sch" % (i, labels, labels) for i in range(200)]
+    longest = [attempt(sender=b"bo%d@%stest" % (i, labels), recipient=b"ann@%sch" % labels)
+               for i in range(200)]
     began = time.monotonic()
-    expect(f"verdicts {what}", load(5000), {"DEFER": 5000})
-    for attempt in longest:
-        assert send_all([attempt]) == {"DEFER": 1}
+    expect(f"verdicts {what}", many_attempts(5000), {"DEFER": 5000})
+    for command in longest:
+        assert send_all([command]) == {"DEFER": 1}
     return time.monotonic() - began
 
 
 def test_exemptions():
-    with running_server():
+    with fresh_data(), running_server():
         with_none = seconds_for_verdicts("with no exemptions")
-    shutil.rmtree("data")
 
     with running_server():
-        expect("exemptions", exemptions(EXEMPTIONS), {"EXEMPTED": EXEMPTIONS})
+        expect("exemptions", many_exemptions(EXEMPTIONS), {"EXEMPTED": EXEMPTIONS})
         # To go through them all for each verdict would take far longer than this allows.
         assert seconds_for_verdicts("with exemptions") < 10 * with_none + 2
 
         domain = b"a." * 9 + b"x" * 8000
-        expect("largest exemption", [b"EXEMPT\t*\t@%s\t*\t600" % domain], {"EXEMPTED": 1})
+        expect("largest exemption", [exemption(sender=b"@" + domain)], {"EXEMPTED": 1})
 
     with running_server():
-        covered = [b"CHECK\t192.0.2.1\tbo@%s\tann@example.ch" % name
+        covered = [attempt(sender=b"bo@" + name, recipient=b"ann@example.ch")
                    for name in [b"em.bank1.test", b"bank2.test", b"b." + domain]]
         expect("covered mail after a kill", covered, {"ACCEPT exempt": 3})
         assert not files_have(b"bank") and not files_have(b"example")
@@ -131,25 +120,23 @@ def test_exemptions():
 
 def test_memory_full_of_exemptions():
     with running_server(STET_MEMORY="64M"):
-        requests = exemptions(1_000_000)
+        requests = many_exemptions(1_000_000)
         while (outcomes := send_all(itertools.islice(requests, 1000))) != {"ERROR unsaved": 1000}:
             assert outcomes and set(outcomes) <= {"EXEMPTED", "ERROR unsaved"}, outcomes
-        covered = [b"CHECK\t192.0.2.1\tbo@bank0.test\turs@example.ch"]
+        covered = [attempt(sender=b"bo@bank0.test")]
         expect("covered mail", covered, {"ACCEPT exempt": 1})
-        expect("withdrawal", [b"EXEMPT\t*\t@bank0.test\t*\t0"], {"EXEMPTED": 1})
+        expect("withdrawal", [exemption(sender=b"@bank0.test", seconds=0)], {"EXEMPTED": 1})
         expect_erasure(b"ann@example.ch")
         expect("with room again", covered, {"DEFER": 1})
 
 
 def test_full_memory():
     with running_server(STET_MEMORY="64M"):
-        senders = load(1_000_000)
+        senders = many_attempts(1_000_000)
         while (outcomes := send_all(itertools.islice(senders, 1000))) != {"ACCEPT unsaved": 1000}:
             assert outcomes and set(outcomes) <= {"DEFER", "ACCEPT unsaved"}, outcomes
         expect_erasure(b"ann@example.ch")
-        expect("with room again", [b"CHECK\t192.0.2.1\tbo@far.test\turs@example.ch"], {"DEFER": 1})
+        expect("with room again", [attempt()], {"DEFER": 1})
 
 
-for test in [test_load, test_exemptions, test_memory_full_of_exemptions, test_full_memory]:
-    test()
-    shutil.rmtree("data")
+run_tests(test_load, test_exemptions, test_memory_full_of_exemptions, test_full_memory)
