@@ -30,7 +30,8 @@ def different_people(turn):
 
 
 def different_senders(turn):
-    return [sign(erasure(b"sender%d@far.test" % (100_000 + turn * BURST + i))) for i in range(BURST)]
+    first = 100_000 + turn * BURST
+    return [sign(erasure(b"sender%d@far.test" % (first + i))) for i in range(BURST)]
 
 
 def copies_of_one(turn):

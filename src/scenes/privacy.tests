@@ -54,7 +54,7 @@ test "an exemption's addresses, names, domains and networks are never written" {
   })
 }
 
-// The store makes its own files private, which test/run.py checks. This is for any other file.
+// The store makes its own files private, which test/load.py checks. This is for any other file.
 test "a file that the server's process creates is private" {
   with_no_server(() => {
     mode = main_host().run_function(() => {

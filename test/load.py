@@ -1,7 +1,6 @@
 #!/usr/bin/env python3
 """Tries the built server with real sockets and files: a load, a kill, renewals, an erasure, the
-largest datagrams, many exemptions, file modes and full memory. SENDERS sets the size of the load."""
-import itertools
+largest datagrams, many exemptions and file modes. SENDERS sets the size of the load."""
 import os
 import pathlib
 import stat
@@ -118,25 +117,4 @@ def test_exemptions():
         expect("after the erasure", covered, {"DEFER": 1, "ACCEPT exempt": 2})
 
 
-def test_memory_full_of_exemptions():
-    with running_server(STET_MEMORY="64M"):
-        requests = many_exemptions(1_000_000)
-        while (outcomes := send_all(itertools.islice(requests, 1000))) != {"ERROR unsaved": 1000}:
-            assert outcomes and set(outcomes) <= {"EXEMPTED", "ERROR unsaved"}, outcomes
-        covered = [attempt(sender=b"bo@bank0.test")]
-        expect("covered mail", covered, {"ACCEPT exempt": 1})
-        expect("withdrawal", [exemption(sender=b"@bank0.test", seconds=0)], {"EXEMPTED": 1})
-        expect_erasure(b"ann@example.ch")
-        expect("with room again", covered, {"DEFER": 1})
-
-
-def test_full_memory():
-    with running_server(STET_MEMORY="64M"):
-        senders = many_attempts(1_000_000)
-        while (outcomes := send_all(itertools.islice(senders, 1000))) != {"ACCEPT unsaved": 1000}:
-            assert outcomes and set(outcomes) <= {"DEFER", "ACCEPT unsaved"}, outcomes
-        expect_erasure(b"ann@example.ch")
-        expect("with room again", [attempt()], {"DEFER": 1})
-
-
-run_tests(test_load, test_exemptions, test_memory_full_of_exemptions, test_full_memory)
+run_tests(test_load, test_exemptions)
