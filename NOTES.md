@@ -19,12 +19,8 @@
 ## Other rules
 These are the ones that neither SPEC.md nor README.md gives.
 
-### Running it
-- Each mail server needs a small adapter, since the protocol is the server's own.
-- The data folder and its files are created private to the server's user, whatever the umask.
-- Backups and freed disk blocks are beyond an erasure's reach, so don't back the data up, and encrypt the disk.
-- The server won't start with a new PSEUDONYM_KEY while it has records or exemptions. To change the key, delete the data folder.
-- What an earlier version saved with brackets, white space, a byte order mark or a source route as part of an address can't be matched or erased by that address. It's left to expire, and so is what one saved under a translated client's IPv6 network.
+### Requests
+- A signature's hex digits may be in either case, and the reply repeats them as they were sent.
 
 ### Verdicts
 - Once a waiting sender's mail has been accepted as `trusted`, its retry gets `ACCEPT known`, and adds no trust. If that mail is dated before the first attempt, the sender is still known until the retry window closes, for rule 3.
@@ -36,11 +32,13 @@ These are the ones that neither SPEC.md nor README.md gives.
 - A translated client is only in the pools that its IPv4 address is in, so not in `64:ff9b::/32`.
 
 ### Addresses
+- White space is as Unicode defines it. A source route runs from a leading `@` to the first colon, if what follows has something on each side of its last `@`. A RECIPIENT that has nothing but white space, byte order marks and pairs of brackets is malformed.
 - Case, Unicode form, quotes around the local part, a `+tag`, a final dot, and BATV or SRS wrapping don't make an address a different one. Aliases do, so each has to be erased separately. So do ß for ss, Turkish ı for i, and in a domain ς for σ.
 - Brackets, white space, byte order marks and source routes are only taken off the address as it was sent, before those rules apply. So any inside its quotes or its wrapping stay. What follows a route is read as if it had been sent alone, so it loses its own brackets, or a second route.
 - A sender's words that have digits are ignored if `bounce`, `bounces` or `return` is a word of its local part or the first label of its domain. A local part with a word of 16 or more hex digits is ignored altogether.
 
 ### Exemptions
+- SECONDS has one to nine digits, and a DOMAIN has one to ten labels, none empty. A form or a use of `*` that README.md doesn't list is malformed.
 - An exemption's SENDER or RECIPIENT is cut at its last `@`, as an address is. It's `@DOMAIN` if nothing comes before that, `NAME@` if nothing comes after it, and otherwise an address.
 - A domain's labels are counted and compared once it has its usual spelling, so a final dot isn't an empty label. A domain that isn't a valid host name keeps its Unicode form, so it doesn't lie under one that's spelled with `xn--`.
 - An exemption for a sender that looks like a bounce address covers every address that counts as that sender.
@@ -54,14 +52,15 @@ These are the ones that neither SPEC.md nor README.md gives.
 - If more erasures are waiting than the server has workers, which is usually at least 512, new requests wait for a rewrite of the files to end.
 
 ### Expiry and clocks
-- An expired record or exemption stops counting at once. A sweep for it begins within the tolerance and a minute, and it leaves the files within an hour of being removed. A backlog of a million takes a minute or two to sweep. Nothing is removed while the server is stopped.
+- An expired record or exemption stops counting at once, and so does a renewed record's retry once it's as old as the retention. Each is kept for the tolerance, a sweep for it then begins within a minute, and it leaves the files within an hour of being removed. A backlog of a million takes a minute or two to sweep. Nothing is removed while the server is stopped.
 - The clocks are trusted. If they were all an hour fast and are put right, a sender who was deferred then waits an hour longer, and a record is kept an hour longer.
-- A record that's dated further ahead than its lifetime counts as expired. So if the server's clock is wrong by more than that, either way and even briefly, the record is removed.
+- A record's lifetime is the retry window while it's waiting, and then the retention. One that's dated further ahead than its lifetime counts as expired. So if the server's clock is wrong by more than that, either way and even briefly, the record is removed.
 - For that rule, an exemption's lifetime is its length and twice the tolerance, and a new request replaces one that's further ahead. One that's dated less far ahead still decides against requests with an earlier TIME.
 - If the clock is set back by up to a minute, a `CHECK` or an `EXEMPT` goes by the old time until the clock has caught up. So with a short tolerance, it may get `ERROR stale` meanwhile.
 - If the clock is set back by the delay or more, copies of an erased attempt and its retry can count again.
 
-### Full memory or disk
+### Memory and disk
+- The data folder and its files are created private to the server's user, whatever the umask.
 - Past 80% of the memory limit, nothing is saved but removals. So a request that would change an exemption gets `ERROR unsaved`, even a withdrawal. A request that changes nothing is answered as usual.
 - A network has no quota, so one can fill the memory. Unfamiliar mail is then let through, and so is known mail without being renewed, with a line in the log for each message, until records expire. If that lasts until a known sender's record has expired, the sender has to wait again.
 - A rewrite needs room for a second copy of the files. On a full disk an erasure gets `ERROR unsaved`, and expired records stay in the files.
